@@ -1,6 +1,6 @@
 // Draws the yard. Everything is told apart by its shape or name as well as by its color.
 import extra/tui { Color, Frame, Style }
-import ./yard { Kind, Spot, Yard }
+import ./yard { Creature, Kind, Perch, Spot, Yard }
 
 // A square's first and last columns are kept for the marks around it.
 const square_width = 8
@@ -8,6 +8,9 @@ const square_height = 4
 
 pub const width = yard.columns * square_width
 pub const height = yard.rows * square_height
+
+const wood = Style { color: :yellow }
+const water = Style { color: :blue }
 
 pub data Look { face: Str, color: Color }
 
@@ -34,23 +37,54 @@ fn put_centered(edit frame: Frame, spot: Spot, line: Int, text: Str, style: Styl
 
 pub fn draw_yard(edit frame: Frame, shown: Yard) {
   for spot in 0..yard.spot_count {
-    if shown.squares[spot] is some(kind) {
-      style = Style { color: look(kind).color, bold: true }
-      put_centered(edit frame, spot, 2, look(kind).face, style)
-      put_centered(edit frame, spot, 3, kind.name, Style { color: style.color })
-    } else {
-      put_centered(edit frame, spot, 3, ",,", Style { color: :green, dim: true })
+    match shown.squares[spot] {
+      :fence => {
+        put_centered(edit frame, spot, 2, "╥═╥══╥═╥", wood)
+        put_centered(edit frame, spot, 3, "╨═╨══╨═╨", wood)
+      }
+      :trough => {
+        put_centered(edit frame, spot, 2, `\~~~~/`, water)
+        put_centered(edit frame, spot, 3, "trough", water)
+      }
+      :open(perch, occupant) => {
+        draw_perch(edit frame, spot, perch)
+        if occupant is some(creature) {
+          draw_creature(edit frame, spot, creature, if perch is :grass { 3 } else { 2 })
+        }
+      }
     }
   }
 }
 
-pub fn draw_cursor(edit frame: Frame, spot: Spot) {
+fn draw_perch(edit frame: Frame, spot: Spot, perch: Perch) {
+  match perch {
+    :grass => put_centered(edit frame, spot, 3, ",,", Style { color: :green, dim: true })
+    :stool => put_centered(edit frame, spot, 3, "┬─┬─┬ ", wood)
+    :bale => put_centered(edit frame, spot, 3, "▓▓▓▓▓▓", wood)
+  }
+}
+
+// A creature is three lines tall: its hat and sack, its face, and its name on `feet_line`.
+fn draw_creature(edit frame: Frame, spot: Spot, creature: Creature, feet_line: Int) {
+  (left, top) = corner(spot)
+  Look { face, color } = look(creature.kind)
+  if creature.has_hat {
+    frame.put(left + 1, top + feet_line - 2, "_▄▄_", Style { color: :red })
+  }
+
+  if creature.has_sack { frame.put(left + 5, top + feet_line - 2, "&▄", wood) }
+  put_centered(edit frame, spot, feet_line - 1, face, Style { color, bold: true })
+  put_centered(edit frame, spot, feet_line, creature.kind.name, Style { color })
+}
+
+pub fn draw_cursor(edit frame: Frame, spot: Spot, is_carrying: Bool) {
   (left, top) = corner(spot)
   right = left + square_width - 1
   bottom = top + square_height - 1
-  style = Style { bold: true }
-  frame.put(left, top, "┏", style)
-  frame.put(right, top, "┓", style)
-  frame.put(left, bottom, "┗", style)
-  frame.put(right, bottom, "┛", style)
+  marks = if is_carrying { ["╔", "╗", "╚", "╝"] } else { ["┏", "┓", "┗", "┛"] }
+  style = Style { color: if is_carrying { :cyan } else { :usual }, bold: true }
+  frame.put(left, top, marks[0], style)
+  frame.put(right, top, marks[1], style)
+  frame.put(left, bottom, marks[2], style)
+  frame.put(right, bottom, marks[3], style)
 }

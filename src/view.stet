@@ -3,26 +3,39 @@ import extra/term_ui as ui
 import extra/tui { Run, Style }
 import ./app { App }
 import ./art
-import ./yard { Kind }
+import ./yard { Piece }
 
 const key_style = Style { color: :cyan, bold: true }
+const warning = Style { color: :yellow, bold: true }
 
-table key_for(kind: Kind) -> Char {
-  :farmer => 'f'
-  :girl   => 'g'
-  :cow    => 'c'
-  :pig    => 'p'
-  :sheep  => 's'
-  :hen    => 'h'
-  :bee    => 'b'
-  :worm   => 'w'
+table key_for(piece: Piece) -> Char {
+  :creature(:farmer) => 'f'
+  :creature(:girl)   => 'g'
+  :creature(:cow)    => 'c'
+  :creature(:pig)    => 'p'
+  :creature(:sheep)  => 's'
+  :creature(:hen)    => 'h'
+  :creature(:bee)    => 'b'
+  :creature(:worm)   => 'w'
+  :prop(:stool)      => '1'
+  :prop(:bale)       => '2'
+  :prop(:fence)      => '3'
+  :prop(:trough)     => '4'
+  :prop(:hat)        => '5'
+  :prop(:sack)       => '6'
 }
 
 // This runs again after every key or timer, so change the state only inside a handler, such as
 // `if ui.is_pressed(…)` or `if ui.every(…)`.
 pub fn show(edit state: App) {
+  ui.intercept_keys(_ => {
+    state.notice = none
+    false
+  })
+
   yard_panel(state)
   palette()
+  message(state)
   arranging_keys(edit state)
   if ui.is_pressed(:char('q'), help: "quit") { ui.quit() }
   ui.key_help()
@@ -31,20 +44,30 @@ pub fn show(edit state: App) {
 fn yard_panel(state: App) {
   ui.panel("The yard", width: :fixed(art.width + 2), height: :fixed(art.height + 2), () => {
     ui.canvas((edit frame) => {
-      art.draw_yard(edit frame, state.yard)
-      art.draw_cursor(edit frame, state.cursor)
+      art.draw_yard(edit frame, state.shown_yard())
+      art.draw_cursor(edit frame, state.cursor, state.lifted is not none)
     })
   })
 }
 
+// Lists the pieces and their keys, with the creatures on one line and the props on the next.
 fn palette() {
-  var runs = List<Run>()
-  for kind in Kind.all {
-    runs.push(Run { text: "{key_for(kind)}", style: key_style })
-    runs.push(Run { text: " {kind.name}  " })
-  }
+  for is_creature_line in [true, false] {
+    var runs = List<Run>()
+    for piece in yard.all_pieces {
+      if (piece is :creature(_)) != is_creature_line { continue }
+      runs.push(Run { text: "{key_for(piece)}", style: key_style })
+      runs.push(Run { text: " {piece.name()}  " })
+    }
 
-  ui.styled_text(runs, wraps: false)
+    ui.styled_text(runs, wraps: false)
+  }
+}
+
+fn message(state: App) {
+  if state.notice is some(:nobody_to_take(piece)) {
+    ui.text("A {piece.name()} goes on a creature. Put one on this square first.", style: warning)
+  }
 }
 
 fn arranging_keys(edit state: App) {
@@ -52,9 +75,12 @@ fn arranging_keys(edit state: App) {
   if ui.is_pressed(:right) { state.move_cursor(:right) }
   if ui.is_pressed(:up) { state.move_cursor(:up) }
   if ui.is_pressed(:down) { state.move_cursor(:down) }
-  for kind in Kind.all {
-    if ui.is_pressed(:char(key_for(kind))) { state.toggle(kind) }
+  for piece in yard.all_pieces {
+    if ui.is_pressed(:char(key_for(piece))) { state.toggle(piece) }
   }
 
+  if ui.is_pressed(:char(' '), help: "move") { state.lift_or_put_down() }
+  if ui.is_pressed(:escape) { state.lifted = none }
   if ui.is_pressed(:char('x'), help: "clear") { state.clear_square() }
+  if ui.is_pressed(:char('X')) { state.clear_yard() }
 }

@@ -1,7 +1,9 @@
 // A Session runs the view with no terminal.
+import ./yard { Yard }
 
 const right = "\x1b[C"
 const down = "\x1b[B"
+const escape = "\x1b"
 
 // Types the keys, and returns the text on the screen.
 fn press(edit state: App, keys: Str) -> Text {
@@ -13,7 +15,7 @@ fn press(edit state: App, keys: Str) -> Text {
 test "a creature's key puts it under the cursor, and takes it away again" {
   var state = App {}
   expect press(edit state, "{right}{down}c").contains("^(OO)^")
-  expect state.yard.squares[7] == some(Kind.cow)
+  expect state.yard == Yard.of([(7, :creature(:cow))])
   expect not press(edit state, "c").contains("^(OO)^")
 }
 
@@ -21,4 +23,26 @@ test "x clears a square" {
   var state = App {}
   _ = press(edit state, "hx")
   expect state.yard == App {}.yard
+}
+
+test "a hat needs a head, and the notice goes at the next key" {
+  var state = App {}
+  expect press(edit state, "5").contains("A hat goes on a creature.")
+  expect not press(edit state, "p5").contains("A hat goes on a creature.")
+  expect state.yard == Yard.of([(0, :creature(:pig)), (0, :prop(:hat))])
+}
+
+test "Space carries a square over others, and swaps it with the one where it's put down" {
+  var state = App {
+    yard: Yard.of([(0, :creature(:cow)), (1, :prop(:fence)), (2, :creature(:hen))]),
+  }
+
+  _ = press(edit state, " {right}{right} ")
+  expect state.yard == Yard.of([(0, :creature(:hen)), (1, :prop(:fence)), (2, :creature(:cow))])
+}
+
+test "Esc puts a lifted square back" {
+  var state = App {}
+  _ = press(edit state, "c {right}{escape}")
+  expect state.shown_yard() == Yard.of([(0, :creature(:cow))])
 }

@@ -1,4 +1,4 @@
-// The farmyard: a grid of squares, and the creatures that stand on them.
+// The farmyard: a grid of squares, and the creatures and props that stand on them.
 
 pub const columns = 6
 pub const rows = 4
@@ -39,11 +39,87 @@ pub table Kind | legs: u8 | weight: u8 {
   worm         | 0        | 1
 }
 
-pub data Yard { squares: [Kind?; spot_count] = [none; spot_count] }
+pub type Prop = stool | bale | fence | trough | hat | sack
 
-// Puts a creature on the spot, or takes it away if it's already there.
-pub fn Yard.toggle(edit self, spot: Spot, kind: Kind) {
-  @squares[spot] = if @squares[spot] == some(kind) { none } else { kind }
+// Anything that can be put in the yard.
+pub type Piece = creature(Kind) | prop(Prop)
+
+pub const all_pieces: List<Piece> =
+  Kind.all.map(kind => Piece.creature(kind)) + Prop.all.map(prop => Piece.prop(prop))
+
+pub fn Piece.name(self) -> Str {
+  match self {
+    :creature(kind) => kind.name
+    :prop(prop) => prop.name
+  }
 }
 
-pub fn Yard.clear(edit self, spot: Spot) { @squares[spot] = none }
+pub data Creature { kind: Kind, has_hat: Bool = false, has_sack: Bool = false }
+
+// What a creature can stand on. The aliens count a stool's legs as its occupant's.
+pub table Perch | height: u8 | legs: u8 {
+  grass         | 0          | 0
+  stool         | 1          | 3
+  bale          | 2          | 0
+}
+
+pub type Square = open(Perch, Creature?) | fence | trough
+
+pub const empty_square = Square.open(:grass, none)
+
+pub fn Square.creature(self) -> Creature? {
+  if self is :open(_, occupant) { occupant } else { none }
+}
+
+pub fn Square.perch(self) -> Perch {
+  if self is :open(perch, _) { perch } else { :grass }
+}
+
+pub fn Square.holds(self, piece: Piece) -> Bool {
+  match piece {
+    :creature(kind) => @creature() is some(occupant) and occupant.kind == kind
+    :prop(:stool) => @perch() is :stool
+    :prop(:bale) => @perch() is :bale
+    :prop(:fence) => self is :fence
+    :prop(:trough) => self is :trough
+    :prop(:hat) => @creature() is some(occupant) and occupant.has_hat
+    :prop(:sack) => @creature() is some(occupant) and occupant.has_sack
+  }
+}
+
+// Returns the square with the piece added, or taken away if it's already there. A new piece pushes
+// out whatever it can't share a square with. It's none for a hat or a sack with nobody to take it.
+pub fn Square.toggled(self, piece: Piece) -> Square? {
+  claim (result is none) == (piece is :prop(:hat | :sack) and @creature() is none)
+  claim if result is some(changed) { changed.holds(piece) != @holds(piece) }
+
+  is_adding = not @holds(piece)
+  perch = @perch()
+  occupant = @creature()
+  match piece {
+    :creature(kind) if is_adding =>
+      :open(perch, Creature { ..(occupant else Creature { kind }), kind })
+    :creature(_) => :open(perch, none)
+    :prop(:stool) => :open(if is_adding { :stool } else { :grass }, occupant)
+    :prop(:bale) => :open(if is_adding { :bale } else { :grass }, occupant)
+    :prop(:fence) => if is_adding { :fence } else { empty_square }
+    :prop(:trough) => if is_adding { :trough } else { empty_square }
+    :prop(:hat) => :open(perch, Creature { ..(try occupant), has_hat: is_adding })
+    :prop(:sack) => :open(perch, Creature { ..(try occupant), has_sack: is_adding })
+  }
+}
+
+pub data Yard { squares: [Square; spot_count] = [empty_square; spot_count] }
+
+// Builds a yard by adding each piece in turn. A hat or a sack has to come after its creature.
+pub fn Yard.of(placings: [(Spot, Piece)]) -> Yard {
+  var built = Yard {}
+  for (spot, piece) in placings {
+    built.squares[spot] =
+      built.squares[spot].toggled(piece) else panic("nobody is there to take it")
+  }
+
+  built
+}
+
+pub fn Yard.count(self, piece: Piece) -> Size { @squares.count(square => square.holds(piece)) }

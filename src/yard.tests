@@ -9,3 +9,19 @@ test "a step stops at the edge, and doesn't wrap to another row" {
   expect step(6, :left) is none and step(5, :right) is none
   expect step(3, :up) is none and step(20, :down) is none
 }
+
+test "a creature keeps its hat on a bale, and hands it to the one that replaces it" {
+  built = Yard.of([(0, :creature(:cow)), (0, :prop(:hat)), (0, :prop(:bale)), (0, :creature(:hen))])
+  expect built.squares[0] == :open(:bale, Creature { kind: :hen, has_hat: true })
+}
+
+test "a fence has its square to itself" {
+  expect Yard.of([(0, :creature(:cow)), (0, :prop(:stool)), (0, :prop(:fence))]).squares[0]
+    is :fence
+  expect Yard.of([(0, :prop(:fence)), (0, :creature(:cow))]) == Yard.of([(0, :creature(:cow))])
+}
+
+test "a piece never brings another with it" (square: Square, piece: Piece) {
+  changed = square.toggled(piece) else return
+  expect all_pieces.all(other => other == piece or square.holds(other) or not changed.holds(other))
+}
