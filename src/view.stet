@@ -3,8 +3,11 @@ import extra/term_ui as ui
 import extra/tui { Run, Style }
 import ./app { App }
 import ./art
-import ./yard { Piece }
+import ./survey { Measure }
+import ./words
+import ./yard { Piece, Prop }
 
+const muted = Style { dim: true }
 const key_style = Style { color: :cyan, bold: true }
 const warning = Style { color: :yellow, bold: true }
 
@@ -33,7 +36,11 @@ pub fn show(edit state: App) {
     false
   })
 
-  yard_panel(state)
+  ui.row(() => {
+    yard_panel(state)
+    inspector(state)
+  })
+
   palette()
   message(state)
   arranging_keys(edit state)
@@ -47,6 +54,27 @@ fn yard_panel(state: App) {
       art.draw_yard(edit frame, state.shown_yard())
       art.draw_cursor(edit frame, state.cursor, state.lifted is not none)
     })
+  })
+}
+
+// Shows what the aliens would measure about the creature under the cursor.
+fn inspector(state: App) {
+  scene = state.shown_yard()
+  square = scene.squares[state.cursor]
+  place = yard.spot_name(state.cursor)
+  title = if square.creature() is some(creature) { "{place}: {creature.kind.name}" } else { place }
+  ui.panel(title, width: :fill, height: :fixed(6), padding: (1, 0), () => {
+    if square.creature() is some(creature) {
+      profile = survey.profile(scene, state.cursor, creature)
+      for pair in Measure.all.chunks(2) {
+        cells = pair.map(measure => "{measure.name} {words.measurement(profile, measure)}")
+        ui.label(cells.map(cell => cell.pad_end(13)).join(""))
+      }
+    } else if Prop.all.first_where(prop => square.holds(:prop(prop))) is some(prop) {
+      ui.text(words.prop_effect(prop))
+    } else {
+      ui.text("Grass. Press a piece's key to put it here.", style: muted)
+    }
   })
 }
 

@@ -46,3 +46,11 @@ test "Esc puts a lifted square back" {
   _ = press(edit state, "c {right}{escape}")
   expect state.shown_yard() == Yard.of([(0, :creature(:cow))])
 }
+
+test "the inspector shows what the aliens measure, or what a prop does" {
+  var state = App {}
+  expect press(edit state, "3").contains("The aliens count each")
+  screen = press(edit state, "{right}{down}f1")
+  expect screen.contains("B2: farmer") and screen.contains("legs 5       weight 3")
+  expect screen.contains("height 1     fence 2") and screen.contains("trough -     neighbors 0")
+}
