@@ -111,14 +111,14 @@ pub fn Square.toggled(self, piece: Piece) -> Square? {
 
 pub data Yard { squares: [Square; spot_count] = [empty_square; spot_count] }
 
-// Builds a yard by adding each piece in turn. A hat or a sack has to come after its creature.
+// Adds a piece that isn't on the spot yet. A hat or a sack has to come after its creature.
+pub fn Yard.add(edit self, spot: Spot, piece: Piece) {
+  @squares[spot] = @squares[spot].toggled(piece) else panic("nobody is there to take it")
+}
+
 pub fn Yard.of(placings: [(Spot, Piece)]) -> Yard {
   var built = Yard {}
-  for (spot, piece) in placings {
-    built.squares[spot] =
-      built.squares[spot].toggled(piece) else panic("nobody is there to take it")
-  }
-
+  for (spot, piece) in placings { built.add(spot, piece) }
   built
 }
 

@@ -1,0 +1,97 @@
+// The final task: set out a collection so that the farmer alone is greeted.
+//
+// A task is kept as one of its solutions, and its collection is whatever stands in that yard.
+import random { Rng }
+import ./ranking { Depth, Ranking, Test }
+import ./scatter
+import ./yard { Kind, Piece, Spot, Yard }
+
+const collections_to_try = 30
+const yards_per_collection = 80
+
+// A collection is too easy if more of its random yards than this are solutions.
+const max_lucky_wins = 16
+
+pub fn is_farmer_alone(scene: Yard, greeted: [Spot]) -> Bool {
+  greeted is [spot] and scene.squares[spot].holds(:creature(:farmer))
+}
+
+pub fn farmer_wins(secret: Ranking, scene: Yard) -> Bool {
+  is_farmer_alone(scene, ranking.greet(secret, scene))
+}
+
+// Returns a yard where this test picks out the farmer, so it's a solution whatever tests follow.
+fn plain_solution(test: Test) -> Yard {
+  is_most = test.preference is :most
+  (farmer, rival) = (Spot(1), Spot(5))
+  var scene = Yard {}
+  scene.add(farmer, :creature(:farmer))
+  scene.add(rival, :creature(if is_most { :worm } else { :cow }))
+  match test.measure {
+    :legs | :weight => {}
+    :height => scene.add(if is_most { farmer } else { rival }, :prop(:bale))
+    :hat => scene.add(if is_most { farmer } else { rival }, :prop(:hat))
+    :fence => scene.add(if is_most { 4 } else { 2 }, :prop(:fence))
+    :trough => scene.add(if is_most { 4 } else { 2 }, :prop(:trough))
+    :neighbors => for spot in (if is_most { [Spot(0), 2] } else { [Spot(4), 11] }) {
+      scene.add(spot, :creature(:hen))
+    }
+  }
+
+  scene
+}
+
+fn random_collection(edit rng: Rng) -> List<Piece> {
+  rivals = rng.sample(Kind.all.filter(kind => kind != :farmer), Size(rng.between(2, 4)))
+  creatures = ([Kind.farmer] + rivals).map(kind => Piece.creature(kind))
+  creatures + scatter.random_props(edit rng, creatures.size)
+}
+
+// Returns how many of the tests it takes to pick out the farmer, or none if they don't.
+fn tests_needed(secret: Ranking, scene: Yard) -> Depth? {
+  if not farmer_wins(secret, scene) { return none }
+  for count in 1..secret.size {
+    if farmer_wins(ranking.first_tests(secret, count), scene) { return count }
+  }
+
+  secret.size
+}
+
+// What came of setting out one collection many times at random.
+data Trial { solution: Yard, wins: Size, fewest_tests: Depth }
+
+fn try_collection(edit rng: Rng, secret: Ranking, pieces: [Piece]) -> Trial? {
+  var trial: Trial? = none
+  for _ in 0..yards_per_collection {
+    scene = scatter.set_out(edit rng, pieces)
+    needed = tests_needed(secret, scene) else continue
+    trial = match trial {
+      none => Trial { solution: scene, wins: 1, fewest_tests: needed }
+      some(known) if needed < known.fewest_tests => Trial {
+        solution: scene,
+        wins: known.wins + 1,
+        fewest_tests: needed,
+      }
+      some(known) => Trial { ..known, wins: known.wins + 1 }
+    }
+  }
+
+  trial
+}
+
+// Returns the solution of a new task. The best task is one that luck seldom solves, and that takes
+// as much of the ranking as possible.
+pub fn devise(edit rng: Rng, secret: Ranking) -> Yard {
+  claim farmer_wins(secret, result)
+
+  var trials = List<Trial>()
+  for _ in 0..collections_to_try {
+    pieces = random_collection(edit rng)
+    if try_collection(edit rng, secret, pieces) is some(trial) { trials.push(trial) }
+  }
+
+  best = trials.min_by(trial => (trial.wins > max_lucky_wins, -trial.fewest_tests, trial.wins))
+  solution = best?.solution else plain_solution(secret[0])
+  if not farmer_wins(secret, solution) { panic("the task's solution doesn't solve it") }
+  solution
+}
