@@ -16,7 +16,7 @@ test "a task has one farmer and at least two rivals" (seed: Int, choice: u16) {
   secrets = ranking.all_rankings(3)
   solution = devise(edit rng, secrets[Int(choice) % secrets.size])
   expect solution.count(:creature(:farmer)) == 1
-  expect solution.squares.count(square => square.creature() is not none) >= 3
+  expect solution.creature_count() >= 3
 }
 
 test "a task is seldom solved by luck" {

@@ -123,3 +123,5 @@ pub fn Yard.of(placings: [(Spot, Piece)]) -> Yard {
 }
 
 pub fn Yard.count(self, piece: Piece) -> Size { @squares.count(square => square.holds(piece)) }
+
+pub fn Yard.creature_count(self) -> Size { @squares.count(square => square.creature() is not none) }

@@ -1,0 +1,123 @@
+// One case, from the first experiment to the verdict. This is the only module that holds the secret
+// ranking, and it gives it out only when the case is closed.
+import random { Rng }
+import ./notebook { Landing, Notebook }
+import ./ranking { Depth, Ranking }
+import ./task
+import ./yard { Piece, Yard }
+
+pub type Stage = experiments | final_task | won | lost
+
+pub type Case {
+  secret: Ranking,
+  solution: Yard,
+  // The most tests that the ranking may have. The player is told this.
+  pub readonly depth: Depth,
+  pub readonly notebook: Notebook,
+  pub readonly stage: Stage,
+}
+  // The aliens use one ranking throughout, and the task doesn't change either.
+  claim every method { @secret == old @secret and @solution == old @solution }
+  // Every landing in the notebook went by that ranking, and the notebook never crosses it out.
+  claim notebook.fits_all(@secret, @notebook.landings)
+  claim @notebook.fitting.has(@secret)
+  // The final task has a solution.
+  claim task.farmer_wins(@secret, @solution)
+
+pub fn Case.new(edit rng: Rng, depth: Depth) -> Case {
+  claim result.notebook.candidates == ranking.all_rankings(depth)
+  claim result.notebook.landings.is_empty() and result.stage is :experiments
+
+  blank = Notebook.new(depth)
+  secret = blank.candidates[rng.below(blank.candidates.size)]
+  Case {
+    secret,
+    solution: task.devise(edit rng, secret),
+    depth,
+    notebook: blank,
+    stage: :experiments,
+  }
+}
+
+pub fn Case.is_closed(self) -> Bool { @stage is :won | :lost }
+
+pub fn Case.max_experiments(self) -> Size { 1 + 2 * @depth }
+
+pub fn Case.experiments_left(self) -> Int {
+  if @stage is :experiments { @max_experiments() - @notebook.landings.size } else { 0 }
+}
+
+// Returns how many of this piece the final task's collection has.
+pub fn Case.collection_count(self, piece: Piece) -> Size { @solution.count(piece) }
+
+// Why the aliens won't land.
+pub type Refusal =
+  | no_experiments_left
+  | too_few_creatures
+  | already_tried(landing: Size)
+  | wrong_collection
+  | closed
+
+pub fn Case.refusal(self, scene: Yard) -> Refusal? {
+  // In the final task, they land for the collection however it's set out, and for nothing else.
+  claim if @stage is :final_task {
+    (result is none)
+      == every piece in yard.all_pieces { scene.count(piece) == @solution.count(piece) }
+  }
+
+  match @stage {
+    :experiments => {
+      if @experiments_left() <= 0 { return :no_experiments_left }
+      if scene.creature_count() < 2 { return :too_few_creatures }
+      :already_tried(try @notebook.landings.find_where(landing => landing.scene == scene))
+    }
+    :final_task => {
+      is_whole = yard.all_pieces.all(piece => scene.count(piece) == @collection_count(piece))
+      if is_whole { none } else { :wrong_collection }
+    }
+    :won | :lost => :closed
+  }
+}
+
+// The aliens land and greet somebody. If this is the final task, that closes the case.
+pub fn Case.land(edit self, scene: Yard) {
+  claim fails == ((old self).refusal(scene) is not none)
+  claim if fails { self == old self }
+  claim if succeeds {
+    @notebook.landings
+      == old @notebook.landings + [Landing { scene, greeted: ranking.greet(@secret, scene) }]
+  }
+
+  claim if succeeds {
+    @stage == match old @stage {
+      :final_task => if task.farmer_wins(@secret, scene) { Stage.won } else { :lost }
+      else => :experiments
+    }
+  }
+
+  // The task's solution is never turned away, and it wins.
+  claim if old @stage is :final_task and scene == @solution { succeeds and @stage is :won }
+
+  if @refusal(scene) is some(reason) { fail reason }
+  greeted = ranking.greet(@secret, scene)
+  @notebook.record(Landing { scene, greeted })
+  if @stage is :final_task {
+    @stage = if task.is_farmer_alone(scene, greeted) { :won } else { :lost }
+  }
+}
+
+// Gives up any experiments that are left.
+pub fn Case.begin_final_task(edit self) {
+  claim @stage == if old @stage is :experiments { Stage.final_task } else { old @stage }
+
+  if @stage is :experiments { @stage = :final_task }
+}
+
+pub data Answer { secret: Ranking, solution: Yard }
+
+pub fn Case.answer(self) -> Answer? {
+  claim (result is not none) == (@stage is :won | :lost)
+  claim if result is some(answer) { answer.secret == @secret and answer.solution == @solution }
+
+  if @is_closed() { Answer { secret: @secret, solution: @solution } } else { none }
+}
