@@ -9,6 +9,7 @@ const square_height = 4
 pub const width = yard.columns * square_width
 pub const height = yard.rows * square_height
 
+pub const alien = Style { color: :green, bold: true }
 const wood = Style { color: :yellow }
 const water = Style { color: :blue }
 
@@ -75,6 +76,15 @@ fn draw_creature(edit frame: Frame, spot: Spot, creature: Creature, feet_line: I
   if creature.has_sack { frame.put(left + 5, top + feet_line - 2, "&▄", wood) }
   put_centered(edit frame, spot, feet_line - 1, face, Style { color, bold: true })
   put_centered(edit frame, spot, feet_line, creature.kind.name, Style { color })
+}
+
+// Puts a greeted creature in the saucer's beam.
+pub fn draw_beam(edit frame: Frame, spot: Spot) {
+  (left, top) = corner(spot)
+  for line in 0..square_height {
+    frame.put(left, top + line, "»", alien)
+    frame.put(left + square_width - 1, top + line, "«", alien)
+  }
 }
 
 pub fn draw_cursor(edit frame: Frame, spot: Spot, is_carrying: Bool) {

@@ -7,10 +7,16 @@ import screen_io { ScreenIo }
 import terminal
 import extra/term_ui as ui
 import ./app { App }
+import ./ranking { Depth }
 import ./view
 
 // Arrange a farmyard to find out how visiting aliens decide who is in charge.
-data Options is cli.Cli {}
+data Options {
+  tests: Depth = 1,  // start with rankings of up to this many tests, from 1 to 3
+  seed: Int?,        // play the same cases each time
+}
+
+Options is cli.Cli {}
 
 // How long the program has to finish after a signal such as SIGTERM.
 const time_to_stop = 5s
@@ -29,8 +35,8 @@ fn run_on_screen(edit app: App) -> ui.Ending {
 }
 
 fn main() -> u8 {
-  _ = cli.read<Options>("cows") catch e { return cli.report(e) }
-  var app = App {}
+  options = cli.read<Options>("cows") catch e { return cli.report(e) }
+  var app = App.new(options.seed else Random.below(1 << 62), options.tests)
   ending = run_on_screen(edit app) catch e {
     return io.report(1, "cows: can't use the terminal: {e}")
   }

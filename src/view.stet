@@ -1,8 +1,10 @@
 // What the screen shows, and what each key does.
 import extra/term_ui as ui
 import extra/tui { Run, Style }
-import ./app { App }
+import ./app { App, Notice }
 import ./art
+import ./notebook { Notebook }
+import ./ranking { Preference, Test }
 import ./survey { Measure }
 import ./words
 import ./yard { Piece, Prop }
@@ -38,22 +40,47 @@ pub fn show(edit state: App) {
 
   ui.row(() => {
     yard_panel(state)
-    inspector(state)
+    ui.column(width: :fill, () => {
+      notebook_panel(state.case.notebook)
+      inspector(state)
+    })
   })
 
   palette()
-  message(state)
+  ui.column(height: :fixed(3), () => message(state))
+  if ui.is_pressed(:enter, help: "land") { state.invite_landing() }
   arranging_keys(edit state)
   if ui.is_pressed(:char('q'), help: "quit") { ui.quit() }
   ui.key_help()
 }
 
 fn yard_panel(state: App) {
-  ui.panel("The yard", width: :fixed(art.width + 2), height: :fixed(art.height + 2), () => {
+  title = "{state.case.experiments_left().with_noun("experiment", "experiments")} left"
+  ui.panel(title, width: :fixed(art.width + 2), height: :fixed(art.height + 2), () => {
     ui.canvas((edit frame) => {
       art.draw_yard(edit frame, state.shown_yard())
+      if state.shown_landing() is some(landing) {
+        for spot in landing.greeted { art.draw_beam(edit frame, spot) }
+      }
+
       art.draw_cursor(edit frame, state.cursor, state.lifted is not none)
     })
+  })
+}
+
+// Shows how many rankings fit, and how many of those begin with each test.
+fn notebook_panel(book: Notebook) {
+  ui.panel("Notebook", height: :fill, () => {
+    ui.label(" {words.tally(book)}", style: Style { bold: true })
+    ui.spacer()
+    ui.label(" First test      most least", style: muted)
+    for measure in Measure.all {
+      counts =
+        Preference.all.map(preference => book.count_starting_with(Test { measure, preference }))
+      cells = counts.map(count => (if count == 0 { "·" } else { "{count}" }).pad_start(5))
+      line = " {words.measure_title(measure).pad_end(15)}{cells.join(" ")}"
+      ui.label(line, style: Style { dim: counts.sum() == 0 })
+    }
   })
 }
 
@@ -93,8 +120,21 @@ fn palette() {
 }
 
 fn message(state: App) {
-  if state.notice is some(:nobody_to_take(piece)) {
-    ui.text("A {piece.name()} goes on a creature. Put one on this square first.", style: warning)
+  if state.notice is some(notice) { return show_notice(notice) }
+  if state.shown_landing() is some(landing) {
+    ui.label("They greeted {words.creatures(landing.scene, landing.greeted)} first.")
+    ui.label("“{words.speech(landing)}”", style: art.alien)
+  } else {
+    ui.label(words.briefing(state.case.depth))
+    ui.label("Arrange the yard, and press Enter to see who gets greeted.")
+  }
+}
+
+fn show_notice(notice: Notice) {
+  match notice {
+    :nobody_to_take(piece) =>
+      ui.text("A {piece.name()} goes on a creature. Put one on this square first.", style: warning)
+    :refused(reason) => ui.text(words.refusal(reason), style: warning)
   }
 }
 

@@ -5,6 +5,8 @@ const right = "\x1b[C"
 const down = "\x1b[B"
 const escape = "\x1b"
 
+fn with_empty_yard() -> App { App { ..App.new(1, 1), yard: Yard {} } }
+
 // Types the keys, and returns the text on the screen.
 fn press(edit state: App, keys: Str) -> Text {
   var session = ui.Session.new((80, 24))
@@ -13,20 +15,20 @@ fn press(edit state: App, keys: Str) -> Text {
 }
 
 test "a creature's key puts it under the cursor, and takes it away again" {
-  var state = App {}
+  var state = with_empty_yard()
   expect press(edit state, "{right}{down}c").contains("^(OO)^")
   expect state.yard == Yard.of([(7, :creature(:cow))])
   expect not press(edit state, "c").contains("^(OO)^")
 }
 
 test "x clears a square" {
-  var state = App {}
+  var state = with_empty_yard()
   _ = press(edit state, "hx")
-  expect state.yard == App {}.yard
+  expect state.yard == Yard {}
 }
 
 test "a hat needs a head, and the notice goes at the next key" {
-  var state = App {}
+  var state = with_empty_yard()
   expect press(edit state, "5").contains("A hat goes on a creature.")
   expect not press(edit state, "p5").contains("A hat goes on a creature.")
   expect state.yard == Yard.of([(0, :creature(:pig)), (0, :prop(:hat))])
@@ -34,6 +36,7 @@ test "a hat needs a head, and the notice goes at the next key" {
 
 test "Space carries a square over others, and swaps it with the one where it's put down" {
   var state = App {
+    ..App.new(1, 1),
     yard: Yard.of([(0, :creature(:cow)), (1, :prop(:fence)), (2, :creature(:hen))]),
   }
 
@@ -42,15 +45,30 @@ test "Space carries a square over others, and swaps it with the one where it's p
 }
 
 test "Esc puts a lifted square back" {
-  var state = App {}
+  var state = with_empty_yard()
   _ = press(edit state, "c {right}{escape}")
   expect state.shown_yard() == Yard.of([(0, :creature(:cow))])
 }
 
 test "the inspector shows what the aliens measure, or what a prop does" {
-  var state = App {}
+  var state = with_empty_yard()
   expect press(edit state, "3").contains("The aliens count each")
   screen = press(edit state, "{right}{down}f1")
   expect screen.contains("B2: farmer") and screen.contains("legs 5       weight 3")
   expect screen.contains("height 1     fence 2") and screen.contains("trough -     neighbors 0")
+}
+
+test "a landing shows who was greeted until the yard changes, and the notebook narrows" {
+  var state = App.new(1, 1)
+  expect press(edit state, "").contains("14 of 14 rankings fit")
+  screen = press(edit state, "\r")
+  expect screen.contains("They greeted the hen first.") and screen.contains("» hen  «")
+  expect screen.contains("2 experiments left") and screen.contains("4 of 14 rankings fit")
+  expect not press(edit state, "p").contains("»")
+}
+
+test "a second Enter doesn't use up an experiment" {
+  var state = App.new(1, 1)
+  screen = press(edit state, "\r\r")
+  expect screen.contains("That was landing 1.") and screen.contains("2 experiments left")
 }

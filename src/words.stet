@@ -1,6 +1,19 @@
 // The game's prose.
+import ./casefile { Refusal }
+import ./notebook { Landing, Notebook }
+import ./ranking { Depth }
 import ./survey { Measure, Profile }
-import ./yard { Prop }
+import ./yard { Kind, Prop, Spot, Yard }
+
+pub table measure_title(measure: Measure) -> Str {
+  :legs      => "legs"
+  :weight    => "weight"
+  :height    => "height"
+  :fence     => "steps to fence"
+  :trough    => "steps to trough"
+  :neighbors => "neighbors"
+  :hat       => "hats"
+}
 
 pub fn measurement(profile: Profile, measure: Measure) -> Text {
   match measure {
@@ -18,4 +31,66 @@ pub table prop_effect(prop: Prop) -> Str {
   :trough => "The aliens count each creature's steps to the nearest trough."
   :hat    => "A hat is a hat."
   :sack   => "A sack adds 1 to the weight of whoever carries it."
+}
+
+pub table briefing(depth: Depth) -> Str {
+  1 => "Scouts are circling. They decide who is in charge by one secret test."
+  2 => "Envoys are circling. They go by one secret test, and may break ties by a second."
+  3 => "The High Command is circling. It ranks by up to three secret tests, in order."
+}
+
+pub fn tally(book: Notebook) -> Text {
+  verb = if book.fitting.size == 1 { "fits" } else { "fit" }
+  "{book.fitting.size.with_commas()} of {book.candidates.size.with_commas()} rankings {verb}"
+}
+
+pub fn refusal(reason: Refusal) -> Text {
+  match reason {
+    :no_experiments_left => "You've used all of your experiments. Press t for the final task."
+    :too_few_creatures => "The aliens won't land unless there are two creatures to choose between."
+    :already_tried(index) =>
+      "That was landing {index + 1}. Change something, to learn something new."
+    :wrong_collection => "Set out the whole collection first."
+    :closed => "This case is closed."
+  }
+}
+
+fn kinds_at(scene: Yard, spots: [Spot]) -> List<Kind> {
+  spots.filter_map(spot => scene.squares[spot].creature()?.kind)
+}
+
+// Names the creatures on these spots, as in "the farmer, the cows and a hen".
+pub fn creatures(scene: Yard, spots: [Spot]) -> Text {
+  kinds = kinds_at(scene, spots)
+  names = Kind.all.filter(kind => kinds.has(kind)).map(kind => {
+    count = kinds.count(one => one == kind)
+    plural = if kind is :sheep { "sheep" } else { "{kind.name}s" }
+    match (count, count == scene.count(:creature(kind))) {
+      (1, true) => "the {kind.name}"
+      (1, false) => "a {kind.name}"
+      (_, true) => "the {plural}"
+      (_, false) => "{count} {plural}"
+    }
+  })
+
+  if names.size < 2 { return names.join("") }
+  "{names[..names.size - 1].join(", ")} and {names[names.size - 1]}"
+}
+
+table salute(kind: Kind) -> Str {
+  :farmer => "You seem an odd choice, but the tests are the tests."
+  :girl   => "Hail, Small Empress! We accept your terms about bedtime."
+  :cow    => "Hail, Your Vastness! We too have come to think of it as moo."
+  :pig    => "Hail, Minister of Mud! What a magnificent office."
+  :sheep  => "Hail, Walking Cloud! We will follow wherever you follow."
+  :hen    => "Hail, Feathered One! We accept this egg as a treaty."
+  :bee    => "Hail, Striped Admiral! Please lower your weapon."
+  :worm   => "Hail, Long One! Which end should we address?"
+}
+
+// What the aliens say to those whom they greet.
+pub fn speech(landing: Landing) -> Str {
+  kinds = kinds_at(landing.scene, landing.greeted)
+  if kinds.all(kind => kind == kinds[0]) { return salute(kinds[0]) }
+  "Ah, a committee. We have those too. We are so sorry."
 }

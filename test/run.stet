@@ -29,9 +29,9 @@ fn main() {
   :started(child) = exec.start(program, options) else panic("it didn't start")
   terminal = Exec.stream(child, :input) else panic("it has no terminal")
   var screen = tui.Pane.new(80, 24, 0)
-  wait_for(terminal, edit screen, "The yard")
-  terminal.add("c".bytes)
-  wait_for(terminal, edit screen, "^(OO)^")
+  wait_for(terminal, edit screen, "14 of 14 rankings fit")
+  terminal.add("\r".bytes)
+  wait_for(terminal, edit screen, "They greeted")
   terminal.add("q".bytes)
 
   // Read to the end, since it can't end while the terminal's buffer is full.
