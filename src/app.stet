@@ -6,7 +6,10 @@ import ./ranking { Depth }
 import ./yard { Direction, Piece, Spot, Yard }
 
 // Something to tell the player, until their next key.
-pub type Notice = nobody_to_take(Piece) | refused(Refusal)
+pub type Notice = nobody_to_take(Piece) | none_to_spare(Piece) | refused(Refusal)
+
+// Something that can't be undone, which the player is asked to confirm.
+pub type Question = skip_experiments | quit
 
 pub data App {
   rng: Rng,
@@ -16,6 +19,7 @@ pub data App {
   // The square that's been picked up. It trades places with the cursor's when it's put down.
   lifted: Spot? = none,
   notice: Notice? = none,
+  question: Question? = none,
 }
 
 // A case starts with something in the yard, so that the first landing is one key away.
@@ -61,8 +65,19 @@ pub fn App.move_cursor(edit self, direction: Direction) {
   if yard.step(@cursor, direction) is some(next) { @cursor = next }
 }
 
+// Returns how many of this piece in the final task's collection aren't in the yard yet.
+pub fn App.spare_count(self, piece: Piece) -> Int {
+  @case.collection_count(piece) - @yard.count(piece)
+}
+
 pub fn App.toggle(edit self, piece: Piece) {
   @put_down()
+  is_adding = not @yard.squares[@cursor].holds(piece)
+  if @case.stage is :final_task and is_adding and @spare_count(piece) <= 0 {
+    @notice = :none_to_spare(piece)
+    return
+  }
+
   changed = @yard.squares[@cursor].toggled(piece) else {
     @notice = :nobody_to_take(piece)
     return
@@ -90,4 +105,14 @@ pub fn App.invite_landing(edit self) {
 pub fn App.shown_landing(self) -> Landing? {
   shown = @shown_yard()
   @case.notebook.landings.last_where(landing => landing.scene == shown)
+}
+
+pub fn App.ask_for_final_task(edit self) {
+  if @case.experiments_left() > 0 { @question = :skip_experiments } else { @begin_final_task() }
+}
+
+pub fn App.begin_final_task(edit self) {
+  @question = none
+  @case.begin_final_task()
+  @clear_yard()
 }

@@ -1,7 +1,7 @@
 // What the screen shows, and what each key does.
 import extra/term_ui as ui
 import extra/tui { Run, Style }
-import ./app { App, Notice }
+import ./app { App, Notice, Question }
 import ./art
 import ./notebook { Notebook }
 import ./ranking { Preference, Test }
@@ -46,16 +46,55 @@ pub fn show(edit state: App) {
     })
   })
 
-  palette()
+  palette(state)
   ui.column(height: :fixed(3), () => message(state))
-  if ui.is_pressed(:enter, help: "land") { state.invite_landing() }
-  arranging_keys(edit state)
-  if ui.is_pressed(:char('q'), help: "quit") { ui.quit() }
+  if not state.case.is_closed() {
+    if ui.is_pressed(:enter, help: "land") { state.invite_landing() }
+    arranging_keys(edit state)
+  }
+
+  if state.case.stage is :experiments and ui.is_pressed(:char('t'), help: "task") {
+    state.ask_for_final_task()
+  }
+
+  if ui.is_pressed(:char('q'), help: "quit") {
+    has_work_to_lose = not state.case.is_closed() and not state.case.notebook.landings.is_empty()
+    if has_work_to_lose { state.question = :quit } else { ui.quit() }
+  }
+
   ui.key_help()
+  if state.question is some(question) { confirm(edit state, question) }
+}
+
+fn confirm(edit state: App, question: Question) {
+  (title, warning_text) = match question {
+    :skip_experiments =>
+      ("Go on to the final task?", "You'll give up the experiments that are left.")
+    :quit => ("Quit?", "This case won't be saved.")
+  }
+
+  ui.dialog("confirm", title, gap: 1, () => {
+    ui.text(warning_text)
+    if ui.is_pressed(:char('y'), help: "yes") {
+      match question {
+        :skip_experiments => state.begin_final_task()
+        :quit => ui.quit()
+      }
+    }
+
+    if ui.is_pressed(:char('n'), help: "no") or ui.is_pressed(:escape) { state.question = none }
+    ui.key_help()
+  })
 }
 
 fn yard_panel(state: App) {
-  title = "{state.case.experiments_left().with_noun("experiment", "experiments")} left"
+  title = match state.case.stage {
+    :experiments => "{state.case.experiments_left().with_noun("experiment", "experiments")} left"
+    :final_task => "The final task"
+    :won => "Case solved"
+    :lost => "Case lost"
+  }
+
   ui.panel(title, width: :fixed(art.width + 2), height: :fixed(art.height + 2), () => {
     ui.canvas((edit frame) => {
       art.draw_yard(edit frame, state.shown_yard())
@@ -105,35 +144,49 @@ fn inspector(state: App) {
   })
 }
 
-// Lists the pieces and their keys, with the creatures on one line and the props on the next.
-fn palette() {
+// Lists the pieces and their keys, with the creatures on one line and the props on the next. In the
+// final task it lists only the collection, with how many of each piece are still to be set out.
+fn palette(state: App) {
+  is_limited = not state.case.stage is :experiments
   for is_creature_line in [true, false] {
     var runs = List<Run>()
     for piece in yard.all_pieces {
       if (piece is :creature(_)) != is_creature_line { continue }
-      runs.push(Run { text: "{key_for(piece)}", style: key_style })
-      runs.push(Run { text: " {piece.name()}  " })
+      if is_limited and state.case.collection_count(piece) == 0 { continue }
+      is_done = is_limited and state.spare_count(piece) == 0
+      amount = if is_done { " ✓" } else if is_limited { " ×{state.spare_count(piece)}" } else { "" }
+      runs.push(Run { text: "{key_for(piece)}", style: if is_done { muted } else { key_style } })
+      runs.push(Run { text: " {piece.name()}{amount}  ", style: Style { dim: is_done } })
     }
 
-    ui.styled_text(runs, wraps: false)
+    ui.column(height: :fixed(1), () => ui.styled_text(runs, wraps: false))
   }
 }
 
 fn message(state: App) {
   if state.notice is some(notice) { return show_notice(notice) }
-  if state.shown_landing() is some(landing) {
+  if state.case.stage is :final_task {
+    ui.label("Set out all of the pieces above, so that the farmer alone is greeted first.")
+    ui.label("Then press Enter. The aliens will land only once.")
+  } else if state.shown_landing() is some(landing) {
     ui.label("They greeted {words.creatures(landing.scene, landing.greeted)} first.")
     ui.label("“{words.speech(landing)}”", style: art.alien)
   } else {
     ui.label(words.briefing(state.case.depth))
     ui.label("Arrange the yard, and press Enter to see who gets greeted.")
   }
+
+  ui.label(words.next_step(state.case), style: muted)
 }
 
 fn show_notice(notice: Notice) {
   match notice {
     :nobody_to_take(piece) =>
       ui.text("A {piece.name()} goes on a creature. Put one on this square first.", style: warning)
+    :none_to_spare(piece) => ui.text(
+      "The collection has no {piece.name()} to spare. Space moves a square.",
+      style: warning,
+    )
     :refused(reason) => ui.text(words.refusal(reason), style: warning)
   }
 }

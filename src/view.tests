@@ -1,6 +1,12 @@
 // A Session runs the view with no terminal.
+import random
+import ./casefile { Answer, Case }
+import ./ranking { Depth }
+import ./scatter
 import ./yard { Yard }
 
+const up = "\x1b[A"
+const left = "\x1b[D"
 const right = "\x1b[C"
 const down = "\x1b[B"
 const escape = "\x1b"
@@ -71,4 +77,55 @@ test "a second Enter doesn't use up an experiment" {
   var state = App.new(1, 1)
   screen = press(edit state, "\r\r")
   expect screen.contains("That was landing 1.") and screen.contains("2 experiments left")
+}
+
+// Returns the keys that set out this scene in an empty yard.
+fn keys_to_build(scene: Yard) -> Text {
+  var keys = ""
+  for spot, square in scene.squares {
+    pieces = yard.all_pieces.filter(piece => square.holds(piece))
+    if pieces.is_empty() { continue }
+    keys.add(left.repeat(5) + up.repeat(3) + right.repeat(spot % 6) + down.repeat(spot / 6))
+    for piece in pieces { keys.push_char(key_for(piece)) }
+  }
+
+  keys
+}
+
+// Finds a case's answer by playing a copy of it to the end, without regard to winning.
+fn peek_at_answer(case: Case) -> Answer {
+  var spare = copy case, rng = random.new(0)
+  spare.begin_final_task()
+  pieces = yard.all_pieces.flat_map(piece => List.filled(spare.collection_count(piece), piece))
+  spare.land(scatter.set_out(edit rng, pieces)) catch e { panic("the collection was refused: {e}") }
+  spare.answer() else panic("the case didn't close")
+}
+
+test "the final task can be won from the keyboard" (seed: Int, depth: Depth) {
+  var state = App.new(seed, depth)
+  solution = peek_at_answer(state.case).solution
+  expect press(edit state, "ty{keys_to_build(solution)}\r").contains("Case solved")
+}
+
+test "t asks first, unless the experiments are used up" {
+  var state = App.new(1, 1)
+  expect press(edit state, "t").contains("Go on to the final task?")
+  expect press(edit state, "n\rp\rb\r").contains("That's all of your experiments.")
+  expect press(edit state, "t").contains("The final task") and state.yard == Yard {}
+}
+
+test "the final task hands out only the collection, and wants all of it set out" {
+  var state = App.new(1, 1)
+  expect press(edit state, "ty").contains("f farmer ×1")
+  expect press(edit state, "f").contains("f farmer ✓")
+  expect press(edit state, "{right}f").contains("The collection has no farmer to spare.")
+  expect press(edit state, "\r").contains("Set out the whole collection first.")
+}
+
+test "q asks first if there are landings to lose" {
+  var state = App.new(1, 1), session = ui.Session.new((80, 24))
+  (keys, quits) = each(("q", true), ("\rq", false), ("\rqn", false), ("\rqy", true))
+  session.send_keys(keys)
+  _ = session.render((edit provider) => with ui.View = edit provider { show(edit state) })
+  expect session.has_quit() == quits
 }

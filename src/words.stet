@@ -1,5 +1,5 @@
 // The game's prose.
-import ./casefile { Refusal }
+import ./casefile { Case, Refusal }
 import ./notebook { Landing, Notebook }
 import ./ranking { Depth }
 import ./survey { Measure, Profile }
@@ -42,6 +42,18 @@ pub table briefing(depth: Depth) -> Str {
 pub fn tally(book: Notebook) -> Text {
   verb = if book.fitting.size == 1 { "fits" } else { "fit" }
   "{book.fitting.size.with_commas()} of {book.candidates.size.with_commas()} rankings {verb}"
+}
+
+pub fn next_step(case: Case) -> Str {
+  match case.stage {
+    :experiments if case.experiments_left() == 0 =>
+      "That's all of your experiments. Press t for the final task."
+    :experiments if case.notebook.fitting.size == 1 =>
+      "Only one ranking fits. Press t for the final task."
+    :experiments | :final_task => ""
+    :won => "At last, somebody is talking to the farmer."
+    :lost => "The farmer goes indoors and puts the kettle on."
+  }
 }
 
 pub fn refusal(reason: Refusal) -> Text {
