@@ -14,12 +14,15 @@ pub type Question = skip_experiments | quit
 pub data App {
   rng: Rng,
   case: Case,
+  case_number: Size = 1,
   yard: Yard = opening_scene,
   cursor: Spot = 0,
   // The square that's been picked up. It trades places with the cursor's when it's put down.
   lifted: Spot? = none,
   notice: Notice? = none,
   question: Question? = none,
+  // After a lost case, the player can look at a solution in place of their own yard.
+  shows_solution: Bool = false,
 }
 
 // A case starts with something in the yard, so that the first landing is one key away.
@@ -41,8 +44,16 @@ pub fn App.new(seed: Int, depth: Depth) -> App {
   App { rng, case }
 }
 
-// Returns the yard as it would be if the lifted square were put down.
+// A win brings aliens with longer rankings, up to three tests.
+pub fn App.next_case(edit self) {
+  depth = if @case.stage is :won { min(@case.depth + 1, 3) } else { @case.depth }
+  case = Case.new(edit @rng, depth)
+  self = App { rng: @rng, case, case_number: @case_number + 1 }
+}
+
+// Returns the yard to draw, in which a lifted square is already at the cursor.
 pub fn App.shown_yard(self) -> Yard {
+  if @shows_solution and @case.answer() is some(answer) { return answer.solution }
   var shown = @yard
   if @lifted is some(origin) { shown.squares.swap(origin, @cursor) }
   shown
@@ -101,9 +112,14 @@ pub fn App.invite_landing(edit self) {
   @case.land(@yard) catch refusal { @notice = :refused(refusal) }
 }
 
-// Returns the landing that was made on the yard as it's now shown, if there was one.
+// Returns who is greeted in the yard as it's now shown, if the player has seen that or been told
+// the rule.
 pub fn App.shown_landing(self) -> Landing? {
   shown = @shown_yard()
+  if @case.answer() is some(answer) {
+    return Landing { scene: shown, greeted: ranking.greet(answer.secret, shown) }
+  }
+
   @case.notebook.landings.last_where(landing => landing.scene == shown)
 }
 

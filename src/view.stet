@@ -4,10 +4,10 @@ import extra/tui { Run, Style }
 import ./app { App, Notice, Question }
 import ./art
 import ./notebook { Notebook }
-import ./ranking { Preference, Test }
+import ./ranking { Preference, Ranking, Test }
 import ./survey { Measure }
 import ./words
-import ./yard { Piece, Prop }
+import ./yard { Piece, Prop, Yard }
 
 const muted = Style { dim: true }
 const key_style = Style { color: :cyan, bold: true }
@@ -41,14 +41,20 @@ pub fn show(edit state: App) {
   ui.row(() => {
     yard_panel(state)
     ui.column(width: :fill, () => {
-      notebook_panel(state.case.notebook)
-      inspector(state)
+      if state.case.answer() is some(answer) {
+        rule_panel(answer.secret, state.shown_yard())
+      } else {
+        notebook_panel(state.case.notebook)
+        inspector(state)
+      }
     })
   })
 
-  palette(state)
+  if state.case.is_closed() { verdict(state) } else { palette(state) }
   ui.column(height: :fixed(3), () => message(state))
-  if not state.case.is_closed() {
+  if state.case.is_closed() {
+    closing_keys(edit state)
+  } else {
     if ui.is_pressed(:enter, help: "land") { state.invite_landing() }
     arranging_keys(edit state)
   }
@@ -91,20 +97,27 @@ fn yard_panel(state: App) {
   title = match state.case.stage {
     :experiments => "{state.case.experiments_left().with_noun("experiment", "experiments")} left"
     :final_task => "The final task"
-    :won => "Case solved"
-    :lost => "Case lost"
+    :won => "Solved"
+    :lost => if state.shows_solution { "One solution" } else { "Your yard" }
   }
 
-  ui.panel(title, width: :fixed(art.width + 2), height: :fixed(art.height + 2), () => {
-    ui.canvas((edit frame) => {
-      art.draw_yard(edit frame, state.shown_yard())
-      if state.shown_landing() is some(landing) {
-        for spot in landing.greeted { art.draw_beam(edit frame, spot) }
-      }
+  ui.panel(
+    "Case {state.case_number} · {title}",
+    width: :fixed(art.width + 2),
+    height: :fixed(art.height + 2),
+    () => {
+      ui.canvas((edit frame) => {
+        art.draw_yard(edit frame, state.shown_yard())
+        if state.shown_landing() is some(landing) {
+          for spot in landing.greeted { art.draw_beam(edit frame, spot) }
+        }
 
-      art.draw_cursor(edit frame, state.cursor, state.lifted is not none)
-    })
-  })
+        if not state.case.is_closed() {
+          art.draw_cursor(edit frame, state.cursor, state.lifted is not none)
+        }
+      })
+    },
+  )
 }
 
 // Shows how many rankings fit, and how many of those begin with each test.
@@ -121,6 +134,28 @@ fn notebook_panel(book: Notebook) {
       ui.label(line, style: Style { dim: counts.sum() == 0 })
     }
   })
+}
+
+// Reveals the ranking, and who is still in the running in this scene after each of its tests.
+fn rule_panel(secret: Ranking, scene: Yard) {
+  ui.panel("The rule", height: :fill, padding: (1, 0), () => {
+    for count in 1..=secret.size {
+      remaining = ranking.greet(ranking.first_tests(secret, count), scene)
+      ui.label("{count}. {words.test_title(secret[count - 1])}", style: art.alien)
+      ui.column(padding: (1, 0), () => ui.text("leaves {words.creatures(scene, remaining)}"))
+      ui.label("")
+    }
+  })
+}
+
+fn verdict(state: App) {
+  if state.case.stage is :won {
+    ui.label("You win! The farmer is in charge.", style: art.alien)
+  } else {
+    ui.label("You lose this case. Press a to see how it could have been done.", style: warning)
+  }
+
+  ui.label("")
 }
 
 // Shows what the aliens would measure about the creature under the cursor.
@@ -176,7 +211,7 @@ fn message(state: App) {
     ui.label("Arrange the yard, and press Enter to see who gets greeted.")
   }
 
-  ui.label(words.next_step(state.case), style: muted)
+  if not state.shows_solution { ui.label(words.next_step(state.case), style: muted) }
 }
 
 fn show_notice(notice: Notice) {
@@ -204,4 +239,12 @@ fn arranging_keys(edit state: App) {
   if ui.is_pressed(:escape) { state.lifted = none }
   if ui.is_pressed(:char('x'), help: "clear") { state.clear_square() }
   if ui.is_pressed(:char('X')) { state.clear_yard() }
+}
+
+fn closing_keys(edit state: App) {
+  if ui.is_pressed(:char('n'), help: "next case") { state.next_case() }
+  help = if state.shows_solution { "your yard" } else { "an answer" }
+  if state.case.stage is :lost and ui.is_pressed(:char('a'), help: help) {
+    state.shows_solution = not state.shows_solution
+  }
 }

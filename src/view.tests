@@ -3,6 +3,7 @@ import random
 import ./casefile { Answer, Case }
 import ./ranking { Depth }
 import ./scatter
+import ./task
 import ./yard { Yard }
 
 const up = "\x1b[A"
@@ -104,7 +105,7 @@ fn peek_at_answer(case: Case) -> Answer {
 test "the final task can be won from the keyboard" (seed: Int, depth: Depth) {
   var state = App.new(seed, depth)
   solution = peek_at_answer(state.case).solution
-  expect press(edit state, "ty{keys_to_build(solution)}\r").contains("Case solved")
+  expect press(edit state, "ty{keys_to_build(solution)}\r").contains("Case 1 · Solved")
 }
 
 test "t asks first, unless the experiments are used up" {
@@ -128,4 +129,45 @@ test "q asks first if there are landings to lose" {
   session.send_keys(keys)
   _ = session.render((edit provider) => with ui.View = edit provider { show(edit state) })
   expect session.has_quit() == quits
+}
+
+// Returns a yard with the right collection, in which the farmer loses.
+fn losing_yard(answer: Answer) -> Yard {
+  var rng = random.new(0)
+  pieces = yard.all_pieces.flat_map(piece => List.filled(answer.solution.count(piece), piece))
+  loop {
+    scene = scatter.set_out(edit rng, pieces)
+    if not task.farmer_wins(answer.secret, scene) { return scene }
+  }
+}
+
+test "the rule is shown after the final landing, and not before" (seed: Int, depth: Depth) {
+  var state = App.new(seed, depth)
+  answer = peek_at_answer(state.case)
+  titles = answer.secret.map(test => "{words.test_title(test)}")
+  for keys in ["", "\r", "ty", keys_to_build(answer.solution)] {
+    screen = press(edit state, keys)
+    expect not titles.any(title => screen.contains(title))
+  }
+
+  screen = press(edit state, "\r")
+  for index, title in titles { expect screen.contains("{index + 1}. {title}") }
+}
+
+test "a lost case shows a solution, and the next is no harder" {
+  var state = App.new(1, 2)
+  answer = peek_at_answer(state.case)
+  expect press(edit state, "ty{keys_to_build(losing_yard(answer))}\r").contains("You lose")
+  screen = press(edit state, "a")
+  expect screen.contains("One solution") and screen.contains("They greeted the farmer first.")
+  expect press(edit state, "n").contains("Case 2 · 5 experiments left")
+}
+
+test "each win brings longer rankings, up to three tests" {
+  var state = App.new(1, 1)
+  for count in ["182", "1,862", "1,862"] {
+    solution = peek_at_answer(state.case).solution
+    expect press(edit state, "ty{keys_to_build(solution)}\r").contains("You win!")
+    expect press(edit state, "n").contains("{count} of {count} rankings fit")
+  }
 }

@@ -1,7 +1,7 @@
 // The game's prose.
 import ./casefile { Case, Refusal }
 import ./notebook { Landing, Notebook }
-import ./ranking { Depth }
+import ./ranking { Depth, Test }
 import ./survey { Measure, Profile }
 import ./yard { Kind, Prop, Spot, Yard }
 
@@ -13,6 +13,20 @@ pub table measure_title(measure: Measure) -> Str {
   :trough    => "steps to trough"
   :neighbors => "neighbors"
   :hat       => "hats"
+}
+
+pub fn test_title(test: Test) -> Str {
+  (most, least) = match test.measure {
+    :legs => ("most legs", "fewest legs")
+    :weight => ("heaviest", "lightest")
+    :height => ("standing highest", "standing lowest")
+    :fence => ("farthest from a fence", "nearest a fence")
+    :trough => ("farthest from a trough", "nearest a trough")
+    :neighbors => ("most neighbors", "fewest neighbors")
+    :hat => ("wearing a hat", "bareheaded")
+  }
+
+  if test.preference is :most { most } else { least }
 }
 
 pub fn measurement(profile: Profile, measure: Measure) -> Text {
