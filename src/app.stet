@@ -3,10 +3,16 @@ import random { Rng }
 import ./casefile { Case, Refusal }
 import ./notebook { Landing }
 import ./ranking { Depth }
+import ./suggestion { Suggestion }
 import ./yard { Direction, Piece, Spot, Yard }
 
 // Something to tell the player, until their next key.
-pub type Notice = nobody_to_take(Piece) | none_to_spare(Piece) | refused(Refusal)
+pub type Notice =
+  | nobody_to_take(Piece)
+  | none_to_spare(Piece)
+  | refused(Refusal)
+  | suggested(Suggestion)
+  | nothing_to_suggest
 
 // Something that can't be undone, which the player is asked to confirm.
 pub type Question = skip_experiments | quit
@@ -121,6 +127,19 @@ pub fn App.shown_landing(self) -> Landing? {
   }
 
   @case.notebook.landings.last_where(landing => landing.scene == shown)
+}
+
+// Replaces the yard with the notebook's idea for an experiment.
+pub fn App.ask_for_idea(edit self) {
+  if @case.experiments_left() == 0 {
+    @notice = :refused(:no_experiments_left)
+  } else if suggestion.suggest(edit @rng, @case.notebook.fitting) is some(idea) {
+    @lifted = none
+    @yard = idea.scene
+    @notice = :suggested(idea)
+  } else {
+    @notice = :nothing_to_suggest
+  }
 }
 
 pub fn App.ask_for_final_task(edit self) {

@@ -59,8 +59,9 @@ pub fn show(edit state: App) {
     arranging_keys(edit state)
   }
 
-  if state.case.stage is :experiments and ui.is_pressed(:char('t'), help: "task") {
-    state.ask_for_final_task()
+  if state.case.stage is :experiments {
+    if ui.is_pressed(:char('i'), help: "idea") { state.ask_for_idea() }
+    if ui.is_pressed(:char('t'), help: "task") { state.ask_for_final_task() }
   }
 
   if ui.is_pressed(:char('q'), help: "quit") {
@@ -222,6 +223,15 @@ fn show_notice(notice: Notice) {
       "The collection has no {piece.name()} to spare. Space moves a square.",
       style: warning,
     )
+    :suggested(idea) => {
+      ui.label(
+        "The notebook's idea: the rankings that fit disagree {idea.outcomes} ways about this yard."
+      )
+      ui.label(
+        "Whoever is greeted, at most {idea.most_left.with_commas()} will still fit. Press Enter to try it."
+      )
+    }
+    :nothing_to_suggest => ui.text("Only one ranking fits, so no experiment can tell you more.")
     :refused(reason) => ui.text(words.refusal(reason), style: warning)
   }
 }

@@ -171,3 +171,11 @@ test "each win brings longer rankings, up to three tests" {
     expect press(edit state, "n").contains("{count} of {count} rankings fit")
   }
 }
+
+test "i sets out an idea, until there's nothing left to learn" {
+  var state = App.new(1, 1)
+  before = state.yard
+  expect press(edit state, "i").contains("The notebook's idea") and state.yard != before
+  expect press(edit state, "\ri\r").contains("1 of 14 rankings fits")
+  expect press(edit state, "i").contains("no experiment can tell you more")
+}

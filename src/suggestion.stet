@@ -1,0 +1,76 @@
+// The notebook's ideas for experiments. They go by the rankings that fit, and never by the secret.
+import random { Rng }
+import ./ranking { Greeting, Ranking }
+import ./scatter
+import ./survey
+import ./yard { Kind, Piece, Yard }
+
+const fresh_draft_count = 60
+const reserve_count = 400
+
+// These are tried if no fresh draft is any use. Between them they tell any two rankings apart,
+// which a test checks, so there's an idea for as long as two rankings fit.
+const reserve: List<Yard> = seeded_drafts(1, reserve_count)
+
+pub data Suggestion {
+  scene: Yard,
+  // The number of different greetings that the fitting rankings would give.
+  outcomes: Size,
+  // The most rankings that could still fit afterward.
+  most_left: Size,
+}
+
+fn draft(edit rng: Rng) -> Yard {
+  var pieces = List<Piece>(), kind = Kind.cow
+  count = Size(rng.between(2, 5))
+  for index in 0..count {
+    // Twins tie on legs and weight, which brings out the later tests.
+    if index == 0 or rng.chance(0.6) { kind = Kind.all[rng.below(Kind.all.size)] }
+    pieces.push(:creature(kind))
+  }
+
+  props = scatter.random_props(edit rng, count).filter(_ => rng.chance(0.7))
+  scatter.set_out(edit rng, pieces + props)
+}
+
+fn drafts(edit rng: Rng, count: Size) -> List<Yard> { List.filled_by(count, _ => draft(edit rng)) }
+
+fn seeded_drafts(seed: Int, count: Size) -> List<Yard> {
+  var rng = random.new(seed)
+  drafts(edit rng, count)
+}
+
+pub spec fn disagree_on(fitting: [Ranking], scene: Yard) -> Bool {
+  any one in fitting {
+    any other in fitting { ranking.greet(one, scene) != ranking.greet(other, scene) }
+  }
+}
+
+// Returns none if the rankings would all greet the same creatures.
+fn assess(fitting: [Ranking], scene: Yard) -> Suggestion? {
+  claim if result is some(idea) { idea.scene == scene and disagree_on(fitting, scene) }
+
+  profiles = survey.profiles(scene)
+  greetings = fitting.map(candidate => ranking.greet_among(candidate, profiles))
+  if greetings.all(greeting => greeting == greetings[0]) { return none }
+
+  var votes = Map<Greeting, Int>()
+  for greeting in greetings { votes.increment(greeting) }
+  most_left = votes.values().max() else panic("there are at least two greetings")
+  Suggestion { scene, outcomes: votes.size, most_left: Size(most_left) }
+}
+
+// The best experiment leaves the fewest rankings at worst. Of equals, the simplest is easiest to
+// read.
+fn best_of(fitting: [Ranking], scenes: [Yard]) -> Suggestion? {
+  claim if result is some(idea) { disagree_on(fitting, idea.scene) }
+
+  ideas = scenes.filter_map(scene => assess(fitting, scene))
+  ideas.min_by(idea => (idea.most_left, yard.all_pieces.sum(piece => idea.scene.count(piece))))
+}
+
+pub fn suggest(edit rng: Rng, fitting: [Ranking]) -> Suggestion? {
+  claim if result is some(idea) { disagree_on(fitting, idea.scene) }
+
+  best_of(fitting, drafts(edit rng, fresh_draft_count)) else best_of(fitting, reserve)
+}

@@ -1,0 +1,33 @@
+import ./casefile { Case }
+import ./helpers { least, most }
+import ./ranking { Depth }
+
+test "the reserve tells every two rankings apart" {
+  var groups: List<List<Ranking>> = [ranking.all_rankings(3)]
+  for scene in reserve {
+    groups = groups.flat_map(group => {
+      group.group_by(one => ranking.greet(one, scene)).values().filter(part => part.size > 1)
+    })
+  }
+
+  expect groups == []
+}
+
+test "there's no idea when one ranking is left" {
+  var rng = random.new(1)
+  expect suggest(edit rng, [[most(:legs), least(:fence)]]) is none
+}
+
+test "an idea can be landed on, and rules out what it says" (seed: Int, depth: Depth) {
+  var rng = random.new(seed), case = Case.new(edit rng, depth)
+  while case.experiments_left() > 0 and case.notebook.fitting.size > 1 {
+    fitting = case.notebook.fitting
+    idea = suggest(edit rng, fitting) else panic("there was no idea")
+    groups = fitting.group_by(one => ranking.greet(one, idea.scene))
+    expect idea.outcomes == groups.size
+      and groups.values().map(group => group.size).max() == some(idea.most_left)
+
+    case.land(idea.scene)
+    expect 1 <= case.notebook.fitting.size <= idea.most_left < fitting.size
+  }
+}
