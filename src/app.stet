@@ -17,10 +17,13 @@ pub type Notice =
 // Something that can't be undone, which the player is asked to confirm.
 pub type Question = skip_experiments | quit
 
+pub type Screen = farmyard | notebook(page: Size)
+
 pub data App {
   rng: Rng,
   case: Case,
   case_number: Size = 1,
+  screen: Screen = :farmyard,
   yard: Yard = opening_scene,
   cursor: Spot = 0,
   // The square that's been picked up. It trades places with the cursor's when it's put down.
@@ -140,6 +143,13 @@ pub fn App.ask_for_idea(edit self) {
   } else {
     @notice = :nothing_to_suggest
   }
+}
+
+// Sets out an earlier landing's yard again, so that it can be looked at or varied.
+pub fn App.revisit(edit self, landing: Size) {
+  @lifted = none
+  @yard = @case.notebook.landings[landing].scene
+  @screen = :farmyard
 }
 
 pub fn App.ask_for_final_task(edit self) {

@@ -4,6 +4,7 @@ import extra/tui { Run, Style }
 import ./app { App, Notice, Question }
 import ./art
 import ./notebook { Notebook }
+import ./notebook_view
 import ./ranking { Preference, Ranking, Test }
 import ./survey { Measure }
 import ./words
@@ -38,6 +39,34 @@ pub fn show(edit state: App) {
     false
   })
 
+  match state.screen {
+    :farmyard => farmyard(edit state)
+    :notebook(page) => open_notebook(edit state, page)
+  }
+
+  if ui.is_pressed(:char('q'), help: "quit") {
+    has_work_to_lose = not state.case.is_closed() and not state.case.notebook.landings.is_empty()
+    if has_work_to_lose { state.question = :quit } else { ui.quit() }
+  }
+
+  ui.key_help()
+  if state.question is some(question) { confirm(edit state, question) }
+}
+
+fn open_notebook(edit state: App, shown_page: Size) {
+  var page = shown_page
+  notebook_view.show(state.case.notebook, edit page)
+  state.screen = :notebook(page)
+  ui.label("←→ turn the page   ↑↓ scroll", style: muted)
+  if ui.is_pressed(:tab, help: "back") or ui.is_pressed(:escape) { state.screen = :farmyard }
+  if state.case.stage is :experiments
+      and page > 0
+      and ui.is_pressed(:enter, help: "set this yard out again") {
+    state.revisit(page - 1)
+  }
+}
+
+fn farmyard(edit state: App) {
   ui.row(() => {
     yard_panel(state)
     ui.column(width: :fill, () => {
@@ -64,13 +93,7 @@ pub fn show(edit state: App) {
     if ui.is_pressed(:char('t'), help: "task") { state.ask_for_final_task() }
   }
 
-  if ui.is_pressed(:char('q'), help: "quit") {
-    has_work_to_lose = not state.case.is_closed() and not state.case.notebook.landings.is_empty()
-    if has_work_to_lose { state.question = :quit } else { ui.quit() }
-  }
-
-  ui.key_help()
-  if state.question is some(question) { confirm(edit state, question) }
+  if ui.is_pressed(:tab, help: "notebook") { state.screen = :notebook(0) }
 }
 
 fn confirm(edit state: App, question: Question) {

@@ -179,3 +179,28 @@ test "i sets out an idea, until there's nothing left to learn" {
   expect press(edit state, "\ri\r").contains("1 of 14 rankings fits")
   expect press(edit state, "i").contains("no experiment can tell you more")
 }
+
+test "the notebook lists the rankings that fit, and each landing's measurements" {
+  var state = App.new(1, 1)
+  screen = press(edit state, "\r\t")
+  expect screen.contains("lightest") and screen.contains("nearest a trough")
+  expect not screen.contains("heaviest")
+  page = press(edit state, right)
+  expect page.lines().any(line => line.words().list().join(" ") == "│ » C4 hen 2 1 2 3 2 0 no │")
+  expect press(edit state, "\t").contains("2 experiments left")
+}
+
+test "the longest list of rankings scrolls to its end" {
+  var state = App.new(1, 3)
+  expect press(edit state, "\t\x1b[F")
+    .contains("bareheaded, then fewest neighbors, then nearest a trough")
+}
+
+test "an earlier landing's yard can be set out again, except in the final task" {
+  var state = App.new(1, 1)
+  first = state.yard
+  _ = press(edit state, "\rX\t{right}\r")
+  expect state.yard == first and state.screen is :farmyard
+  _ = press(edit state, "ty\t{right}\r")
+  expect state.yard == Yard {}
+}

@@ -1,7 +1,7 @@
 // The game's prose.
 import ./casefile { Case, Refusal }
 import ./notebook { Landing, Notebook }
-import ./ranking { Depth, Test }
+import ./ranking { Depth, Ranking, Test }
 import ./survey { Measure, Profile }
 import ./yard { Kind, Prop, Spot, Yard }
 
@@ -28,6 +28,8 @@ pub fn test_title(test: Test) -> Str {
 
   if test.preference is :most { most } else { least }
 }
+
+pub fn ranking_title(tests: Ranking) -> Text { tests.map(test => test_title(test)).join(", then ") }
 
 pub fn measurement(profile: Profile, measure: Measure) -> Text {
   match measure {
