@@ -19,6 +19,9 @@ pub type Question = skip_experiments | quit
 
 pub type Screen = farmyard | notebook(page: Size)
 
+pub const flight_frames = 30
+pub type FlightFrame = Int where 0 <= it < flight_frames
+
 pub data App {
   rng: Rng,
   case: Case,
@@ -28,6 +31,8 @@ pub data App {
   cursor: Spot = 0,
   // The square that's been picked up. It trades places with the cursor's when it's put down.
   lifted: Spot? = none,
+  // How far the saucer has flown, while a landing is under way.
+  flight: FlightFrame? = none,
   notice: Notice? = none,
   question: Question? = none,
   // After a lost case, the player can look at a solution in place of their own yard.
@@ -118,7 +123,17 @@ pub fn App.clear_yard(edit self) {
 
 pub fn App.invite_landing(edit self) {
   @put_down()
-  @case.land(@yard) catch refusal { @notice = :refused(refusal) }
+  if @case.refusal(@yard) is some(reason) { @notice = :refused(reason) } else { @flight = 0 }
+}
+
+pub fn App.fly_on(edit self) {
+  frame = @flight else return
+  if frame + 1 < flight_frames { @flight = frame + 1 } else { @touch_down() }
+}
+
+pub fn App.touch_down(edit self) {
+  @flight = none
+  @case.land(@yard) catch reason { panic("the yard changed during the flight: {reason}") }
 }
 
 // Returns who is greeted in the yard as it's now shown, if the player has seen that or been told

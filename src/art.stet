@@ -98,3 +98,19 @@ pub fn draw_cursor(edit frame: Frame, spot: Spot, is_carrying: Bool) {
   frame.put(left, bottom, marks[2], style)
   frame.put(right, bottom, marks[3], style)
 }
+
+// Draws the saucer on its way across the yard, `done` steps of `total` along.
+pub fn draw_saucer(edit frame: Frame, done: Size, total: Size) {
+  saucer_width = 13
+  left = (width + saucer_width) * done / total - saucer_width
+  top = [0, 0, 1, 1][done / 2 % 4]
+  frame.put(left + 3, top, ".-(ö)-.", alien)
+  frame.put(left, top + 1, if done % 4 < 2 { "<=o=•=o=•=o=>" } else { "<=•=o=•=o=•=>" }, alien)
+
+  // Its searchlight widens on the way down.
+  for line in top + 2..height {
+    spread = 1 + (line - top) / 3
+    frame.put(left + 6 - spread, line, "░", Style { color: :green })
+    frame.put(left + 6 + spread, line, "░", Style { color: :green })
+  }
+}

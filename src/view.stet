@@ -10,6 +10,8 @@ import ./survey { Measure }
 import ./words
 import ./yard { Piece, Prop, Yard }
 
+const frame_time = 50ms
+
 const muted = Style { dim: true }
 const key_style = Style { color: :cyan, bold: true }
 const warning = Style { color: :yellow, bold: true }
@@ -34,10 +36,17 @@ table key_for(piece: Piece) -> Char {
 // This runs again after every key or timer, so change the state only inside a handler, such as
 // `if ui.is_pressed(…)` or `if ui.every(…)`.
 pub fn show(edit state: App) {
-  ui.intercept_keys(_ => {
+  ui.intercept_keys(event => {
     state.notice = none
-    false
+    if state.flight is none { return false }
+
+    // Any key hurries the saucer down first. That's all that Enter does, or it would invite
+    // another.
+    state.touch_down()
+    event is :key(:enter, _)
   })
+
+  if state.flight is not none and ui.every("saucer", frame_time) { state.fly_on() }
 
   match state.screen {
     :farmyard => farmyard(edit state)
@@ -136,7 +145,9 @@ fn yard_panel(state: App) {
           for spot in landing.greeted { art.draw_beam(edit frame, spot) }
         }
 
-        if not state.case.is_closed() {
+        if state.flight is some(done) {
+          art.draw_saucer(edit frame, done, app.flight_frames)
+        } else if not state.case.is_closed() {
           art.draw_cursor(edit frame, state.cursor, state.lifted is not none)
         }
       })
@@ -223,6 +234,10 @@ fn palette(state: App) {
 }
 
 fn message(state: App) {
+  if state.flight is not none {
+    return ui.label("The saucer looks everybody over…", style: art.alien)
+  }
+
   if state.notice is some(notice) { return show_notice(notice) }
   if state.case.stage is :final_task {
     ui.label("Set out all of the pieces above, so that the farmer alone is greeted first.")

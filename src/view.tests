@@ -14,11 +14,21 @@ const escape = "\x1b"
 
 fn with_empty_yard() -> App { App { ..App.new(1, 1), yard: Yard {} } }
 
-// Types the keys, and returns the text on the screen.
+fn render(edit session: ui.Session, edit state: App) -> Text {
+  session.render((edit provider) => with ui.View = edit provider { show(edit state) }).text()
+}
+
+// Types the keys, waits for any saucer to land, and returns the text on the screen.
 fn press(edit state: App, keys: Str) -> Text {
   var session = ui.Session.new((80, 24))
   session.send_keys(keys)
-  session.render((edit provider) => with ui.View = edit provider { show(edit state) }).text()
+  var screen = render(edit session, edit state)
+  while state.flight is not none {
+    session.advance(frame_time)
+    screen = render(edit session, edit state)
+  }
+
+  screen
 }
 
 test "a creature's key puts it under the cursor, and takes it away again" {
@@ -76,7 +86,8 @@ test "a landing shows who was greeted until the yard changes, and the notebook n
 
 test "a second Enter doesn't use up an experiment" {
   var state = App.new(1, 1)
-  screen = press(edit state, "\r\r")
+  _ = press(edit state, "\r")
+  screen = press(edit state, "\r")
   expect screen.contains("That was landing 1.") and screen.contains("2 experiments left")
 }
 
@@ -127,7 +138,7 @@ test "q asks first if there are landings to lose" {
   var state = App.new(1, 1), session = ui.Session.new((80, 24))
   (keys, quits) = each(("q", true), ("\rq", false), ("\rqn", false), ("\rqy", true))
   session.send_keys(keys)
-  _ = session.render((edit provider) => with ui.View = edit provider { show(edit state) })
+  _ = render(edit session, edit state)
   expect session.has_quit() == quits
 }
 
@@ -203,4 +214,21 @@ test "an earlier landing's yard can be set out again, except in the final task" 
   expect state.yard == first and state.screen is :farmyard
   _ = press(edit state, "ty\t{right}\r")
   expect state.yard == Yard {}
+}
+
+test "the greeting waits for the saucer, and Enter hurries it" {
+  var state = App.new(1, 1), session = ui.Session.new((80, 24))
+  session.send_keys("\r")
+  screen = render(edit session, edit state)
+  expect screen.contains("The saucer looks") and screen.contains("14 of 14")
+  session.send_keys("\r")
+  expect render(edit session, edit state).contains("They greeted the hen first.")
+}
+
+test "a key that's typed during the flight doesn't change that landing" {
+  var state = App.new(1, 1)
+  invited = state.yard
+  _ = press(edit state, "\rX")
+  expect state.case.notebook.landings.map(landing => landing.scene) == [invited]
+    and state.yard == Yard {}
 }
