@@ -4,6 +4,7 @@ import ./casefile { Answer, Case }
 import ./ranking { Depth }
 import ./scatter
 import ./task
+import ./words
 import ./yard { Yard }
 
 const up = "\x1b[A"
