@@ -17,7 +17,7 @@ pub type Notice =
 // Something that can't be undone, which the player is asked to confirm.
 pub type Question = skip_experiments | quit
 
-pub type Screen = farmyard | notebook(page: Size)
+pub type Screen = help | farmyard | notebook(page: Size)
 
 pub const flight_frames = 30
 pub type FlightFrame = Int where 0 <= it < flight_frames

@@ -10,6 +10,7 @@ pub const width = yard.columns * square_width
 pub const height = yard.rows * square_height
 
 pub const alien = Style { color: :green, bold: true }
+pub const key = Style { color: :cyan, bold: true }
 const wood = Style { color: :yellow }
 const water = Style { color: :blue }
 

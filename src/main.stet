@@ -24,7 +24,8 @@ const time_to_stop = 5s
 // Takes over the terminal, runs the view until it ends, and then puts the terminal back.
 fn run_on_screen(edit app: App) -> ui.Ending {
   (ending, received) = terminal.full_screen(time_to_stop, screen => with ScreenIo = screen.io() {
-    ui.run(edit app, (edit draft, edit provider) => with ui.View = edit provider {
+    options = ui.Options { uses_mouse: false, uses_alt: false }
+    ui.run(edit app, options, (edit draft, edit provider) => with ui.View = edit provider {
       view.show(edit draft)
     })
   })
@@ -36,7 +37,8 @@ fn run_on_screen(edit app: App) -> ui.Ending {
 
 fn main() -> u8 {
   options = cli.read<Options>("cows") catch e { return cli.report(e) }
-  var app = App.new(options.seed else Random.below(1 << 62), options.tests)
+  seed = options.seed else Random.below(1 << 62)
+  var app = App { ..App.new(seed, options.tests), screen: :help }
   ending = run_on_screen(edit app) catch e {
     return io.report(1, "cows: can't use the terminal: {e}")
   }

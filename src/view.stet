@@ -2,6 +2,7 @@
 import extra/term_ui as ui
 import extra/tui { Style }
 import ./app { App, Question }
+import ./help_view
 import ./notebook_view
 import ./yard
 import ./yard_view { key_for }
@@ -24,6 +25,7 @@ pub fn show(edit state: App) {
   if state.flight is not none and ui.every("saucer", frame_time) { state.fly_on() }
 
   match state.screen {
+    :help => help(edit state)
     :farmyard => farmyard(edit state)
     :notebook(page) => open_notebook(edit state, page)
   }
@@ -35,6 +37,15 @@ pub fn show(edit state: App) {
 
   ui.key_help()
   if state.question is some(question) { confirm(edit state, question) }
+}
+
+fn help(edit state: App) {
+  help_view.show()
+  if ui.is_pressed(:enter, help: "to the yard")
+      or ui.is_pressed(:escape)
+      or ui.is_pressed(:char('?')) {
+    state.screen = :farmyard
+  }
 }
 
 fn open_notebook(edit state: App, shown_page: Size) {
@@ -65,6 +76,7 @@ fn farmyard(edit state: App) {
   }
 
   if ui.is_pressed(:tab, help: "notebook") { state.screen = :notebook(0) }
+  if ui.is_pressed(:char('?'), help: "help") { state.screen = :help }
 }
 
 fn confirm(edit state: App, question: Question) {
@@ -105,8 +117,8 @@ fn arranging_keys(edit state: App) {
 
 fn closing_keys(edit state: App) {
   if ui.is_pressed(:char('n'), help: "next case") { state.next_case() }
-  help = if state.shows_solution { "your yard" } else { "an answer" }
-  if state.case.stage is :lost and ui.is_pressed(:char('a'), help: help) {
+  label = if state.shows_solution { "your yard" } else { "an answer" }
+  if state.case.stage is :lost and ui.is_pressed(:char('a'), help: label) {
     state.shows_solution = not state.shows_solution
   }
 }

@@ -233,3 +233,12 @@ test "a key that's typed during the flight doesn't change that landing" {
   expect state.case.notebook.landings.map(landing => landing.scene) == [invited]
     and state.yard == Yard {}
 }
+
+test "the help names every test, and leaves the yard as it was" {
+  var state = App.new(1, 1)
+  before = press(edit state, "")
+  screen = press(edit state, "?")
+  expect ranking.all_tests.all(test => screen.contains(words.test_title(test)))
+  expect screen.contains("go on to the final task")
+  expect press(edit state, "c\r") == before
+}

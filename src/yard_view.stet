@@ -10,7 +10,6 @@ import ./words
 import ./yard { Piece, Prop, Yard }
 
 const muted = Style { dim: true }
-const key_style = Style { color: :cyan, bold: true }
 const warning = Style { color: :yellow, bold: true }
 
 pub table key_for(piece: Piece) -> Char {
@@ -146,7 +145,7 @@ fn palette(state: App) {
       if is_limited and state.case.collection_count(piece) == 0 { continue }
       is_done = is_limited and state.spare_count(piece) == 0
       amount = if is_done { " ✓" } else if is_limited { " ×{state.spare_count(piece)}" } else { "" }
-      runs.push(Run { text: "{key_for(piece)}", style: if is_done { muted } else { key_style } })
+      runs.push(Run { text: "{key_for(piece)}", style: if is_done { muted } else { art.key } })
       runs.push(Run { text: " {piece.name()}{amount}  ", style: Style { dim: is_done } })
     }
 

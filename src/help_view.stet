@@ -1,0 +1,56 @@
+// The title page, which is also the help.
+import extra/term_ui as ui
+import extra/tui { Run, Style }
+import ./art
+import ./ranking { Test }
+import ./survey { Measure }
+import ./words
+
+const story =
+  "Aliens keep landing on the farm and saluting the wrong creature. They follow a secret "
+    + "ranking of up to three tests. Later tests only break ties, and any who are still tied are "
+    + "greeted together. Experiment to find the ranking, and then set out a given collection so that "
+    + "the farmer alone is greeted."
+
+table remark(measure: Measure) -> Str {
+  :legs      => "a stool's 3 legs count too"
+  :weight    => "a sack adds 1"
+  :height    => "a stool is 1, and a bale 2"
+  :fence     => "in steps, with no diagonals"
+  :trough    => "if there's none, all tie"
+  :neighbors => "creatures one step away"
+  :hat       => "a hat is a hat"
+}
+
+const keys = [
+  [("arrows", "choose a square"), ("enter", "invite a landing")],
+  [("f c 1…", "add or remove a piece"), ("i", "set out the notebook's idea")],
+  [("space", "pick up, and put down"), ("tab", "open the notebook")],
+  [("x X", "clear the square, or yard"), ("t", "go on to the final task")],
+]
+
+pub fn show() {
+  ui.panel("", height: :fill, gap: 1, padding: (1, 0), () => {
+    ui.label("^(OO)^   THEY GREETED THE COWS FIRST   <=o=•=o=>", style: art.alien, align: :center)
+    ui.text(story)
+    ui.column(() => {
+      for measure in Measure.all {
+        most = words.test_title(Test { measure, preference: :most })
+        least = words.test_title(Test { measure, preference: :least })
+        ui.styled_text([
+          Run { text: "{most} or {least}".pad_end(46), style: Style { bold: true } },
+          Run { text: remark(measure) },
+        ])
+      }
+    })
+
+    ui.column(() => {
+      for pair in keys {
+        ui.styled_text(pair.flat_map(((key, action)) => [
+          Run { text: key.pad_end(8), style: art.key },
+          Run { text: action.pad_end(29) },
+        ]))
+      }
+    })
+  })
+}
