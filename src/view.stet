@@ -7,6 +7,10 @@ import ./notebook_view
 import ./yard
 import ./yard_view { key_for }
 
+// The game is laid out for this many columns and rows, and is centered in a larger window.
+const width = 80
+const height = 24
+
 const frame_time = 50ms
 
 // This runs again after every key or timer, so change the state only inside a handler, such as
@@ -24,19 +28,36 @@ pub fn show(edit state: App) {
 
   if state.flight is not none and ui.every("saucer", frame_time) { state.fly_on() }
 
+  ui.with_size((columns, rows) => {
+    if columns >= width and rows >= height {
+      margin = ((columns - width) / 2, (rows - height) / 2)
+      ui.column(height: :fill, padding: margin, () => current_screen(edit state))
+    } else {
+      ui.text("Please make the window at least {width} by {height}. It's {columns} by {rows}.")
+      quit_key(edit state)
+      ui.key_help()
+    }
+  })
+
+  if state.question is some(question) { confirm(edit state, question) }
+}
+
+fn current_screen(edit state: App) {
   match state.screen {
     :help => help(edit state)
     :farmyard => farmyard(edit state)
     :notebook(page) => open_notebook(edit state, page)
   }
 
+  quit_key(edit state)
+  ui.key_help()
+}
+
+fn quit_key(edit state: App) {
   if ui.is_pressed(:char('q'), help: "quit") {
     has_work_to_lose = not state.case.is_closed() and not state.case.notebook.landings.is_empty()
     if has_work_to_lose { state.question = :quit } else { ui.quit() }
   }
-
-  ui.key_help()
-  if state.question is some(question) { confirm(edit state, question) }
 }
 
 fn help(edit state: App) {

@@ -242,3 +242,38 @@ test "the help names every test, and leaves the yard as it was" {
   expect screen.contains("go on to the final task")
   expect press(edit state, "c\r") == before
 }
+
+test "a small window asks for room, and no key changes what can't be seen" {
+  var state = App.new(1, 1), session = ui.Session.new((79, 24))
+  before = state.yard
+  session.send_keys("X\r")
+  expect render(edit session, edit state).contains("at least 80 by 24")
+  session.resize((120, 40))
+  expect render(edit session, edit state).contains("3 experiments left") and state.yard == before
+}
+
+test "a window of any size can be drawn" (columns: u8, rows: u8) {
+  var state = App { ..App.new(1, 1), screen: each(:help, :farmyard, :notebook(0)) }
+  var session = ui.Session.new((Int(columns), Int(rows)))
+  is_large = columns >= 80 and rows >= 24
+  expect render(edit session, edit state).contains("╭") == is_large
+}
+
+test "no keys overspend the experiments or the collection, or cut off a line" (
+  seed: Int,
+  depth: Depth,
+) {
+  var state = App.new(seed, depth), session = ui.Session.new((80, 24)), rng = random.new(seed)
+  _ = render(edit session, edit state)
+  for _ in 0..150 {
+    events = session.active_events().filter(event => event != :key(:char('q'), :plain))
+    session.send_event(events[rng.below(events.size)])
+    if rng.chance(0.5) { session.advance(frame_time) }
+    screen = render(edit session, edit state)
+    expect state.flight is not none or state.screen is :help or not screen.contains("…")
+    expect state.case.experiments_left() >= 0
+    if not state.case.stage is :experiments {
+      expect yard.all_pieces.all(piece => state.spare_count(piece) >= 0)
+    }
+  }
+}
