@@ -138,7 +138,7 @@ fn arranging_keys(edit state: App) {
 
 fn closing_keys(edit state: App) {
   if ui.is_pressed(:char('n'), help: "next case") { state.next_case() }
-  label = if state.shows_solution { "your yard" } else { "an answer" }
+  label = if state.shows_solution { "see your yard" } else { "see a solution" }
   if state.case.stage is :lost and ui.is_pressed(:char('a'), help: label) {
     state.shows_solution = not state.shows_solution
   }

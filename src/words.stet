@@ -101,6 +101,8 @@ pub fn creatures(scene: Yard, spots: [Spot]) -> Text {
     }
   })
 
+  if names.size > 2 and spots.size == scene.creature_count() { return "everybody" }
+  if names.size > 4 { return "a crowd of {spots.size}" }
   if names.size < 2 { return names.join("") }
   "{names[..names.size - 1].join(", ")} and {names[names.size - 1]}"
 }

@@ -107,7 +107,7 @@ fn verdict(state: App) {
   if state.case.stage is :won {
     ui.label("You win! The farmer is in charge.", style: art.alien)
   } else {
-    ui.label("You lose this case. Press a to see how it could have been done.", style: warning)
+    ui.label("You lose this case, though it could have been done.", style: warning)
   }
 
   ui.label("")
