@@ -18,6 +18,12 @@ pub type Case {
 }
   // The aliens use one ranking throughout, and the task doesn't change either.
   claim every method { @secret == old @secret and @solution == old @solution }
+  // No landing is forgotten or rewritten, and the notebook's candidates stay the same.
+  claim every method {
+    @notebook.candidates == old @notebook.candidates
+      and @notebook.landings.size >= (old @notebook.landings).size
+      and @notebook.landings[..(old @notebook.landings).size] == old @notebook.landings
+  }
   // Every landing in the notebook went by that ranking, and the notebook never crosses it out.
   claim notebook.fits_all(@secret, @notebook.landings)
   claim @notebook.fitting.has(@secret)
@@ -93,6 +99,13 @@ pub fn Case.land(edit self, scene: Yard) {
       :final_task => if task.farmer_wins(@secret, scene) { Stage.won } else { :lost }
       else => :experiments
     }
+  }
+
+  // Nobody is told that they've won unless the aliens greeted a farmer, and nobody else.
+  claim if succeeds and @stage is :won {
+    ranking.greet(@secret, scene) is [spot]
+      and scene.squares[spot] is :open(_, some(creature))
+      and creature.kind is :farmer
   }
 
   // The task's solution is never turned away, and it wins.
