@@ -16,3 +16,21 @@
 5. A suggested experiment is never a waste: rankings that still fit disagree about it.
 6. I win only by setting out the whole collection and having the farmer greeted alone.
 7. The rule isn't revealed until the final landing is over.
+
+## Other rules that a player would notice
+- The player is told how many tests a case's ranking may have. The secret is drawn evenly from all
+  rankings of up to that many, and no ranking tests a measure twice.
+- The notebook's count goes by the landings alone, and takes no hint from the final collection.
+- Steps go along rows and columns, and nothing blocks them. A neighbor is a creature one step away.
+  If the yard has no fence, or no trough, everyone ties on that test.
+- A fence or a trough has its square to itself. A stool or a bale may stand empty, but a hat or a
+  sack has to be on a creature. A new piece pushes out whatever it can't share a square with.
+- An experiment may use any number of each piece. One with fewer than two creatures, or with the
+  same yard as an earlier one, is refused and isn't used up.
+- Ideas are free, but landing on one uses an experiment.
+- Going on to the final task gives up any experiments that are left, so the game asks first. The
+  collection is shown only then, and there's one landing for it.
+- After a lost case, the next one allows the same number of tests.
+- A key that's pressed while the saucer is flying lands it at once, and then acts as usual, except
+  that Enter only lands it.
+- `q` asks first if an open case has any landings.

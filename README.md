@@ -1,4 +1,60 @@
 # They Greeted the Cows First
 
-A full-screen terminal game, in which you arrange a farmyard to find out how visiting aliens decide
-who is in charge.
+A full-screen terminal game. Aliens keep landing on the farm and saluting the wrong creature. They
+follow a secret ranking of up to three tests, such as "most legs, then nearest a fence". Arrange the
+yard, invite a landing and see who gets greeted. After a few experiments, set out a given collection
+so that the farmer alone is greeted, and the rule is revealed.
+
+    stet build
+    tmp/main                        # starts with one test, and each win allows one more
+    tmp/main --tests 3 --seed 7     # the hardest aliens, and the same first case each time
+
+It needs a UTF-8 terminal of at least 80 by 24. It saves nothing.
+
+| Key | What it does |
+|-|-|
+| arrows | Choose a square |
+| `f` `g` `c` `p` `s` `h` `b` `w` | Add or remove a farmer, girl, cow, pig, sheep, hen, bee or worm |
+| `1` to `6` | Add or remove a stool, bale, fence, trough, hat or sack |
+| Space | Pick a square up, and put it down. Esc puts it back |
+| `x`, `X` | Clear the square, or the whole yard |
+| Enter | Invite a landing |
+| `i` | Replace the yard with the notebook's idea for an experiment |
+| Tab | Open the notebook: the rankings that still fit, and each landing's measurements |
+| `t` | Go on to the final task |
+| `n`, `a` | After the reveal: take the next case, or see a solution to one that you lost |
+| `?`, `q` | Show the help, or quit |
+
+A test prefers the most or the least of one measure: legs, weight, height, steps to a fence, steps
+to a trough, neighbors, or hats. That makes 14 rankings of one test, 182 of up to two and 1,862 of
+up to three. The aliens count a stool's three legs as its occupant's.
+
+## What's proved
+- Given the creatures' measurements, the aliens greet exactly those whom nobody outranks, and that's
+  always somebody. Taking the measurements is only tested.
+- A case keeps one ranking and one task, and every landing in its notebook went by that ranking.
+- The notebook keeps exactly the candidates that fit every landing, and never crosses out the true
+  one. That the candidates are all of the rankings, once each, is tested in full.
+- Two rankings that it was given disagree about any experiment that the suggester returns. Passing
+  it the ones that fit is only tested, and so is finding an idea whenever two are left.
+- The final landing is accepted just when the yard has the same count of each piece as the
+  collection, and it wins just when the aliens greet the farmer alone.
+- A case gives out its ranking only once it's won or lost.
+
+## What's checked at run time
+A task is made from one of its own solutions, which is checked against the ranking as each case
+begins. It's proved that this solution is then accepted and wins. A test shows that each of the
+1,862 rankings has a task to fall back on, so making a case doesn't fail.
+
+## What's only tested
+The keys, the screens, the number of experiments, and that a task is seldom solved by luck.
+
+## Where things are
+| In src/ | What it has |
+|-|-|
+| yard, survey, ranking | The pieces, what the aliens measure, and whom they greet |
+| notebook, suggestion | The rankings that fit, and ideas for experiments |
+| task, scatter | The final task, and the random yards that tasks and ideas are chosen from |
+| casefile | One case and its secret |
+| app, view, main | The interface's state, its keys, and running it on a terminal |
+| yard_view, notebook_view, help_view, art, words | The screens, their pictures and their prose |
