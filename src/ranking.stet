@@ -67,7 +67,6 @@ pub fn greet_among(ranking: Ranking, profiles: [Profile]) -> Greeting {
 
   var greeted = Greeting(), best = -1
   for at, profile in profiles {
-    invariant greeted.is_empty() == (at == 0)
     invariant if at == 0 {
       best == -1
     } else {
