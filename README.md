@@ -34,7 +34,8 @@ up to three. The aliens count a stool's three legs as its occupant's.
   always somebody. Taking the measurements is only tested.
 - A case keeps one ranking and one task, and every landing in its notebook went by that ranking.
 - The notebook keeps exactly the candidates that fit every landing, and never crosses out the true
-  one. That the candidates are all of the rankings, once each, is tested in full.
+  one. That the candidates are all of the rankings, once each, is tested in full. What it means to
+  fit one landing is tested against a plain model.
 - Two rankings that it was given disagree about any experiment that the suggester returns. Passing
   it the ones that fit is only tested, and so is finding an idea whenever two are left.
 - The final landing is accepted just when the yard has the same count of each piece as the
