@@ -27,7 +27,15 @@ It needs a UTF-8 terminal of at least 80 by 24. It saves nothing.
 
 A test prefers the most or the least of one measure: legs, weight, height, steps to a fence, steps
 to a trough, neighbors, or hats. That makes 14 rankings of one test, 182 of up to two and 1,862 of
-up to three. The aliens count a stool's three legs as its occupant's.
+up to three.
+
+| | farmer | girl | cow | pig | sheep | hen | bee | worm |
+|-|-|-|-|-|-|-|-|-|
+| Legs | 2 | 2 | 4 | 4 | 4 | 2 | 6 | 0 |
+| Weight | 3 | 2 | 4 | 3 | 2 | 1 | 1 | 1 |
+
+Height is 0 on the grass, 1 on a stool and 2 on a bale. The aliens count a stool's three legs as its
+occupant's, and a sack adds 1 to its carrier's weight.
 
 ## What's proved
 - Given the creatures' measurements, the aliens greet exactly those whom nobody outranks, and that's

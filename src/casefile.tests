@@ -1,4 +1,4 @@
-import ./survey
+import ./model
 import ./yard { Spot }
 
 fn new_case(seed: Int, depth: Depth) -> Case {
@@ -39,18 +39,6 @@ test "the final task takes the whole collection and no more, and only once" {
   expect current.land(current.solution) fails :closed
 }
 
-// The aliens as the spec tells it: each test in turn sends home all but its best.
-fn model_greeting(tests: [ranking.Test], scene: Yard) -> List<Spot> {
-  var left = survey.profiles(scene)
-  for test in tests {
-    values = left.map(one => one.value(test.measure))
-    best = if test.preference is :most { values.max() } else { values.min() }
-    left.retain(one => some(one.value(test.measure)) == best)
-  }
-
-  left.map(one => one.spot)
-}
-
 test "the landings and the notebook agree with a plain model" (
   seed: Int,
   depth: Depth,
@@ -59,8 +47,8 @@ test "the landings and the notebook agree with a plain model" (
   var current = new_case(seed, depth), possible = ranking.all_rankings(depth)
   for scene in scenes {
     current.land(scene) catch _ { continue }
-    greeted = model_greeting(current.secret, scene)
-    possible.retain(candidate => model_greeting(candidate, scene) == greeted)
+    greeted = model.greeting(current.secret, scene)
+    possible = model.by_greeting(possible, scene)[greeted]
     expect current.notebook.landings.last() == some(Landing { scene, greeted })
     expect current.notebook.fitting == possible
   }

@@ -1,3 +1,5 @@
+import ./model
+
 test "a stool adds legs and height, a bale only height, and a sack weight" {
   scene = Yard.of([
     (0, :creature(:farmer)),
@@ -41,4 +43,17 @@ test "the measures agree with a count over every pair of squares" (scene: Yard) 
     expect Int(one.neighbors)
       == spots.count(spot => steps[spot] == 1 and scene.squares[spot] is :open(_, some(_)))
   }
+}
+
+test "every creature is measured as the README says, whatever it stands on or carries" {
+  creature = Creature {
+    kind: each(Kind.all),
+    has_hat: each(false, true),
+    has_sack: each(false, true),
+  }
+
+  var scene = Yard.of([(0, :prop(:fence)), (23, :prop(:trough))])
+  scene.squares[7] = :open(each(yard.Perch.all), creature)
+  expect Measure.all.map(measure => some(Int(profiles(scene)[0].value(measure))))
+    == model.measure_all(scene)[0].values
 }
