@@ -1,3 +1,4 @@
+import ./helpers { least, most }
 import ./yard { Piece }
 
 const scene = Yard.of([
@@ -19,4 +20,30 @@ test "a long list of names is cut short, so that it fits on a line" {
   crowd = Yard.of(List.filled_by(8, index => (Spot(index), Piece.creature(Kind.all[index]))))
   expect creatures(crowd, [0, 1, 2, 3, 4, 5, 6, 7]) == "everybody"
   expect creatures(crowd, [0, 1, 2, 3, 4]) == "a crowd of 5"
+}
+
+// Returns who is greeted by aliens whose one test has this title.
+fn picked_by(title: Str, placings: [(Spot, Piece)]) -> List<Spot> {
+  titled = ranking.all_tests.filter(test => test_title(test) == title)
+  ranking.greet(titled, Yard.of(placings))
+}
+
+test "a test's title says whom it picks" {
+  // In each yard, the first title describes the creature on spot 0, and the second the one on 5.
+  (cow, hen) = (Piece.creature(:cow), Piece.creature(:hen))
+  (first, second, placings): (Str, Str, List<(Spot, Piece)>) = each(
+    ("most legs", "fewest legs", [(0, :creature(:bee)), (5, cow)]),
+    ("heaviest", "lightest", [(0, cow), (5, :creature(:bee))]),
+    ("standing highest", "standing lowest", [(0, cow), (0, :prop(:bale)), (5, cow)]),
+    ("nearest a fence", "farthest from a fence", [(0, cow), (1, :prop(:fence)), (5, cow)]),
+    ("nearest a trough", "farthest from a trough", [(0, cow), (1, :prop(:trough)), (5, cow)]),
+    ("most neighbors", "fewest neighbors", [(0, cow), (1, hen), (6, hen), (5, cow)]),
+    ("wearing a hat", "bareheaded", [(0, cow), (0, :prop(:hat)), (5, cow)]),
+  )
+  expect picked_by(first, placings) == [0] and picked_by(second, placings) == [5]
+}
+
+test "a ranking's title gives its tests in order" {
+  expect ranking_title([least(:fence), most(:legs), most(:height)])
+    == "nearest a fence, then most legs, then standing highest"
 }
