@@ -25,6 +25,12 @@ pub data Measured { spot: Spot, kind: Kind, values: List<Int?> }
 
 pub fn Measured.value(self, measure: Measure) -> Int? { @values[Int(measure)] }
 
+// Returns a value as the player should read it.
+pub fn Measured.text(self, measure: Measure) -> Text {
+  value = @value(measure) else return "-"
+  if measure is :hat { ["no", "yes"][value] } else { "{value}" }
+}
+
 pub fn measure_all(scene: Yard) -> List<Measured> {
   spots = List.filled_by(24, spot => spot)
   spots.filter_map(spot => {

@@ -1,36 +1,12 @@
-// A Session runs the view with no terminal.
 import random
-import ./casefile { Answer, Case }
+import ./player {
+  down, escape, keys_to_build, left, losing_yard, peek_at_answer, press, render, right,
+}
 import ./ranking { Depth }
-import ./scatter
-import ./task
 import ./words
 import ./yard { Yard }
 
-const up = "\x1b[A"
-const left = "\x1b[D"
-const right = "\x1b[C"
-const down = "\x1b[B"
-const escape = "\x1b"
-
 fn with_empty_yard() -> App { App { ..App.new(1, 1), yard: Yard {} } }
-
-fn render(edit session: ui.Session, edit state: App) -> Text {
-  session.render((edit provider) => with ui.View = edit provider { show(edit state) }).text()
-}
-
-// Types the keys, waits for any saucer to land, and returns the text on the screen.
-fn press(edit state: App, keys: Str) -> Text {
-  var session = ui.Session.new((80, 24))
-  session.send_keys(keys)
-  var screen = render(edit session, edit state)
-  while state.flight is not none {
-    session.advance(frame_time)
-    screen = render(edit session, edit state)
-  }
-
-  screen
-}
 
 test "a creature's key puts it under the cursor, and takes it away again" {
   var state = with_empty_yard()
@@ -92,28 +68,6 @@ test "a second Enter doesn't use up an experiment" {
   expect screen.contains("That was landing 1.") and screen.contains("2 experiments left")
 }
 
-// Returns the keys that set out this scene in an empty yard.
-fn keys_to_build(scene: Yard) -> Text {
-  var keys = ""
-  for spot, square in scene.squares {
-    pieces = yard.all_pieces.filter(piece => square.holds(piece))
-    if pieces.is_empty() { continue }
-    keys.add(left.repeat(5) + up.repeat(3) + right.repeat(spot % 6) + down.repeat(spot / 6))
-    for piece in pieces { keys.push_char(key_for(piece)) }
-  }
-
-  keys
-}
-
-// Finds a case's answer by playing a copy of it to the end, without regard to winning.
-fn peek_at_answer(case: Case) -> Answer {
-  var spare = copy case, rng = random.new(0)
-  spare.begin_final_task()
-  pieces = yard.all_pieces.flat_map(piece => List.filled(spare.collection_count(piece), piece))
-  spare.land(scatter.set_out(edit rng, pieces)) catch e { panic("the collection was refused: {e}") }
-  spare.answer() else panic("the case didn't close")
-}
-
 test "the final task can be won from the keyboard" (seed: Int, depth: Depth) {
   var state = App.new(seed, depth)
   solution = peek_at_answer(state.case).solution
@@ -141,16 +95,6 @@ test "q asks first if there are landings to lose" {
   session.send_keys(keys)
   _ = render(edit session, edit state)
   expect session.has_quit() == quits
-}
-
-// Returns a yard with the right collection, in which the farmer loses.
-fn losing_yard(answer: Answer) -> Yard {
-  var rng = random.new(0)
-  pieces = yard.all_pieces.flat_map(piece => List.filled(answer.solution.count(piece), piece))
-  loop {
-    scene = scatter.set_out(edit rng, pieces)
-    if not task.farmer_wins(answer.secret, scene) { return scene }
-  }
 }
 
 test "the rule is shown after the final landing, and not before" (seed: Int, depth: Depth) {

@@ -1,4 +1,6 @@
+import random
 import ./helpers { least, most }
+import ./player
 import ./yard { Piece }
 
 const scene = Yard.of([
@@ -20,6 +22,31 @@ test "a long list of names is cut short, so that it fits on a line" {
   crowd = Yard.of(List.filled_by(8, index => (Spot(index), Piece.creature(Kind.all[index]))))
   expect creatures(crowd, [0, 1, 2, 3, 4, 5, 6, 7]) == "everybody"
   expect creatures(crowd, [0, 1, 2, 3, 4]) == "a crowd of 5"
+}
+
+test "a list of names claims nobody extra, and leaves nobody out" (seed: Int) {
+  var rng = random.new(seed)
+  crowd = player.random_yard(edit rng)
+  everybody = survey.profiles(crowd)
+  chosen = rng.sample(everybody, Size(rng.between(1, everybody.size)))
+  text = creatures(crowd, chosen.map(one => one.spot).sorted())
+  if text == "a crowd of {chosen.size}" or text == "everybody" and chosen.size == everybody.size {
+    return
+  }
+
+  for kind in Kind.all {
+    count = chosen.count(one => one.kind == kind)
+    is_all = count == everybody.count(one => one.kind == kind)
+    article = if is_all { "the" } else if count == 1 { "a" } else { "{count}" }
+    expect text.contains(kind.name) == (count > 0)
+    expect count == 0 or text.contains("{article} {kind.name}")
+  }
+}
+
+test "the aliens speak to those whom they greeted" {
+  expect speech(Landing { scene, greeted: [0, 1] }).contains("moo")
+  expect speech(Landing { scene, greeted: [2] }).contains("an odd choice")
+  expect speech(Landing { scene, greeted: [1, 2] }).contains("a committee")
 }
 
 // Returns who is greeted by aliens whose one test has this title.

@@ -1,0 +1,97 @@
+// Helpers for tests that play the game. A Session runs the view with no terminal.
+import random { Rng }
+import extra/term_ui as ui
+import ./app { App }
+import ./casefile { Answer, Case }
+import ./scatter
+import ./task
+import ./view
+import ./yard { Creature, Kind, Perch, Yard }
+import ./yard_view
+
+const up = "\x1b[A"
+pub const left = "\x1b[D"
+pub const right = "\x1b[C"
+pub const down = "\x1b[B"
+pub const escape = "\x1b"
+
+pub fn render(edit session: ui.Session, edit state: App) -> Text {
+  session.render((edit provider) => with ui.View = edit provider { view.show(edit state) }).text()
+}
+
+// Types the keys, waits for any saucer to land, and returns the text on the screen.
+pub fn press(edit state: App, keys: Str) -> Text {
+  var session = ui.Session.new((80, 24))
+  session.send_keys(keys)
+  var screen = render(edit session, edit state)
+  while state.flight is not none {
+    session.advance(50ms)
+    screen = render(edit session, edit state)
+  }
+
+  screen
+}
+
+// Returns the keys that set out this scene in an empty yard.
+pub fn keys_to_build(scene: Yard) -> Text {
+  var keys = ""
+  for spot, square in scene.squares {
+    pieces = yard.all_pieces.filter(piece => square.holds(piece))
+    if pieces.is_empty() { continue }
+    keys.add(left.repeat(5) + up.repeat(3) + right.repeat(spot % 6) + down.repeat(spot / 6))
+    for piece in pieces { keys.push_char(yard_view.key_for(piece)) }
+  }
+
+  keys
+}
+
+// Finds a case's answer by playing a copy of it to the end, without regard to winning.
+pub fn peek_at_answer(case: Case) -> Answer {
+  var spare = copy case, rng = random.new(0)
+  spare.begin_final_task()
+  pieces = yard.all_pieces.flat_map(piece => List.filled(spare.collection_count(piece), piece))
+  spare.land(scatter.set_out(edit rng, pieces)) catch e { panic("the collection was refused: {e}") }
+  spare.answer() else panic("the case didn't close")
+}
+
+// Returns a yard with the right collection, in which the farmer loses.
+pub fn losing_yard(answer: Answer) -> Yard {
+  var rng = random.new(0)
+  pieces = yard.all_pieces.flat_map(piece => List.filled(answer.solution.count(piece), piece))
+  loop {
+    scene = scatter.set_out(edit rng, pieces)
+    if not task.farmer_wins(answer.secret, scene) { return scene }
+  }
+}
+
+// Returns a yard with at least two creatures. It may be nearly empty or nearly full, and it has
+// only a few kinds of creature, so that they often tie.
+pub fn random_yard(edit rng: Rng) -> Yard {
+  kinds = rng.sample(Kind.all, Size(rng.between(1, 5)))
+  crowding = [0.15, 0.3, 0.9][rng.below(3)]
+  var scene = Yard {}
+  while scene.creature_count() < 2 {
+    for edit square in scene.squares {
+      creature = Creature {
+        kind: kinds[rng.below(kinds.size)],
+        has_hat: rng.chance(0.3),
+        has_sack: rng.chance(0.3),
+      }
+
+      perch = Perch.all[rng.below(3)]
+      square = match rng.below(24) {
+        0 => :fence
+        1 => :trough
+        else => :open(perch, if rng.chance(crowding) { creature } else { none })
+      }
+    }
+  }
+
+  scene
+}
+
+// Invites a landing on this yard, and returns the screen after it.
+pub fn land_on(edit state: App, scene: Yard) -> Text {
+  state.yard = scene
+  press(edit state, "\r")
+}
