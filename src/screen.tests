@@ -46,6 +46,14 @@ pub fn beamed(screen: Str) -> List<Spot> {
   List.filled_by(24, spot => Spot(spot)).filter(spot => drawn[spot].contains("»"))
 }
 
+// The inside of the small notebook beside the yard.
+pub fn notebook_panel(screen: Str) -> List<Text> { region(screen, 51, 1, 28, 10) }
+
+// The lines of the open notebook's page, below its tabs, without the blank ones.
+pub fn notebook_page(screen: Str) -> List<Text> {
+  region(screen, 1, 3, 76, 18).filter(line => not line.is_empty())
+}
+
 // The panel about the square under the cursor, from its title down.
 pub fn inspector(screen: Str) -> List<Text> {
   region(screen, 51, 12, 28, 5).map(line => line.replace("─", "").trim())

@@ -1,4 +1,5 @@
 import random
+import ./helpers { least, most }
 import ./model
 import ./player { land_on, peek_at_answer, press, random_yard }
 import ./ranking { Depth }
@@ -42,5 +43,43 @@ test "a landing shows just those whom the secret ranking greets" (seed: Int, dep
     greeted = model.greeting(secret, scene)
     expect screen.drawn_yard(shown) == scene and screen.beamed(shown) == greeted
     expect screen.message(shown)[0] == "They greeted {words.creatures(scene, greeted)} first."
+  }
+}
+
+test "the notebook's panel counts the rankings that fit, by their first test" {
+  var state = App.new(1, 3)
+  shown = press(edit state, "\r")
+  expect screen.message(shown)[0] == "They greeted the hen first."
+
+  // The hen won five tests outright, and each begins 133 rankings. She only tied on the others.
+  expect screen.notebook_panel(shown) == [
+    "728 of 1,862 rankings fit",
+    "",
+    "First test most least",
+    "legs · 65",
+    "weight · 133",
+    "height 133 ·",
+    "steps to fence 133 ·",
+    "steps to trough · 133",
+    "neighbors · 65",
+    "hats · 66",
+  ]
+}
+
+test "the notebook's panel agrees with a plain model after each landing" (seed: Int, depth: Depth) {
+  var rng = random.new(seed), state = App.new(seed, depth), possible = ranking.all_rankings(depth)
+  secret = peek_at_answer(state.case).secret
+  for _ in 0..3 {
+    scene = random_yard(edit rng)
+    panel = screen.notebook_panel(land_on(edit state, scene))
+    possible = model.by_greeting(possible, scene)[model.greeting(secret, scene)]
+    expect panel[0].starts_with(
+      "{possible.size.with_commas()} of {["14", "182", "1,862"][depth - 1]} "
+    )
+    for row, measure in Measure.all {
+      counts = [most(measure), least(measure)].map(test => possible.count(one => one[0] == test))
+      cells = counts.map(count => if count == 0 { "·" } else { "{count}" })
+      expect panel[3 + row] == "{words.measure_title(measure)} {cells[0]} {cells[1]}"
+    }
   }
 }
