@@ -59,5 +59,13 @@ pub fn inspector(screen: Str) -> List<Text> {
   region(screen, 51, 12, 28, 5).map(line => line.replace("─", "").trim())
 }
 
+// The words in the panel that reveals the rule, as one line.
+pub fn rule_panel(screen: Str) -> Text {
+  region(screen, 51, 1, 28, 16).filter(line => not line.is_empty()).join(" ")
+}
+
+// The two lines below the yard, as one. They have the pieces or, in a closed case, the verdict.
+pub fn below_yard(screen: Str) -> Text { region(screen, 0, 18, 80, 2).join(" ").trim() }
+
 // The three lines of prose at the bottom.
 pub fn message(screen: Str) -> List<Text> { region(screen, 0, 20, 80, 3) }

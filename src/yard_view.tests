@@ -83,3 +83,98 @@ test "the notebook's panel agrees with a plain model after each landing" (seed: 
     }
   }
 }
+
+// The README's keys, in the order of `yard.all_pieces`.
+const piece_keys = "fgcpshbw123456"
+
+test "the final task shows its collection, and counts it down as it's set out" (
+  seed: Int,
+  depth: Depth,
+) {
+  var state = App.new(seed, depth)
+  solution = peek_at_answer(state.case).solution
+  var shown = press(edit state, "ty")
+  for spot, square in solution.squares {
+    for piece in yard.all_pieces.filter(one => square.holds(one)) {
+      state.cursor = Spot(spot)
+      expect screen.below_yard(shown) == still_to_set_out(solution, screen.drawn_yard(shown))
+      index = yard.all_pieces.find(piece) else panic("it's one of them")
+      shown = press(edit state, piece_keys[index..index + 1])
+    }
+  }
+
+  expect screen.below_yard(shown) == still_to_set_out(solution, solution)
+  expect screen.below_yard(press(edit state, "\r")) == "You win! The farmer is in charge."
+}
+
+fn still_to_set_out(collection: Yard, scene: Yard) -> Text {
+  var entries = List<Text>()
+  for index, piece in yard.all_pieces {
+    if collection.count(piece) == 0 { continue }
+    spare = collection.count(piece) - scene.count(piece)
+    amount = if spare == 0 { "✓" } else { "×{spare}" }
+    entries.push("{piece_keys[index..index + 1]} {piece.name()} {amount}")
+  }
+
+  entries.join(" ")
+}
+
+test "a collection with pairs of props is shown in full" {
+  var state = App.new(1, 3)
+  expect screen.below_yard(press(edit state, "ty"))
+    == "f farmer ×1 c cow ×1 s sheep ×1 h hen ×1 b bee ×1 1 stool ×2 2 bale ×1 5 hat ×1"
+}
+
+// What the reveal should say about this scene.
+fn explanation(secret: Ranking, scene: Yard) -> Text {
+  List
+    .filled_by(secret.size, index => {
+      remaining = model.greeting(secret[..index + 1], scene)
+      "{index + 1}. {words.test_title(secret[index])} leaves {words.creatures(scene, remaining)}"
+    })
+    .join(" ")
+}
+
+test "the reveal gives the rule, and who is left after each of its tests" (
+  seed: Int,
+  depth: Depth,
+) {
+  var state = App.new(seed, depth)
+  answer = peek_at_answer(state.case)
+  lost = player.losing_yard(answer)
+  _ = press(edit state, "ty{player.keys_to_build(lost)}")
+  for (keys, scene) in [("\r", lost), ("a", answer.solution), ("a", lost)] {
+    shown = press(edit state, keys)
+    expect screen.drawn_yard(shown) == scene
+    expect screen.beamed(shown) == model.greeting(answer.secret, scene)
+    expect screen.rule_panel(shown) == explanation(answer.secret, scene)
+    expect screen.below_yard(shown).starts_with("You lose")
+  }
+}
+
+test "each of the reveal's lines goes only by the tests so far" {
+  scene = Yard.of([
+    (0, :creature(:farmer)),
+    (0, :prop(:hat)),
+    (1, :creature(:hen)),
+    (2, :creature(:cow)),
+    (3, :prop(:fence)),
+    (8, :creature(:girl)),
+    (8, :prop(:hat)),
+  ])
+  var session = ui.Session.new((80, 24))
+  frame = session.render((edit provider) => with ui.View = edit provider {
+    rule_panel([least(:legs), most(:hat), most(:fence)], scene)
+  })
+
+  expect frame.text()
+    .replace("│", "")
+    .words()
+    .list()
+    .join(" ")
+    .contains(
+      "1. fewest legs leaves the farmer, the girl and the hen "
+        + "2. wearing a hat leaves the farmer and the girl "
+        + "3. farthest from a fence leaves the farmer ╰"
+    )
+}
