@@ -149,6 +149,19 @@ pub fn App.shown_landing(self) -> Landing? {
 
 // Replaces the yard with the notebook's idea for an experiment.
 pub fn App.ask_for_idea(edit self) {
+  // The yard that's offered is one on which the rankings that still fit disagree, and what's said
+  // about it is true of those rankings.
+  claim if @notice is some(:suggested(idea)) {
+    @shown_yard() == idea.scene
+      and suggestion.disagree_on(@case.notebook.fitting, idea.scene)
+      and suggestion.keeps_promise(@case.notebook.fitting, idea)
+  } else {
+    @yard == old @yard
+  }
+
+  // Ideas are free.
+  claim @case == old @case
+
   if @case.experiments_left() == 0 {
     @notice = :refused(:no_experiments_left)
   } else if suggestion.suggest(edit @rng, @case.notebook.fitting) is some(idea) {

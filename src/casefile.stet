@@ -3,6 +3,7 @@
 import random { Rng }
 import ./notebook { Landing, Notebook }
 import ./ranking { Depth, Ranking }
+import ./suggestion
 import ./task
 import ./yard { Piece, Yard }
 
@@ -106,6 +107,11 @@ pub fn Case.land(edit self, scene: Yard) {
     ranking.greet(@secret, scene) is [spot]
       and scene.squares[spot] is :open(_, some(creature))
       and creature.kind is :farmer
+  }
+
+  // A landing on which the fitting rankings disagree always rules one of them out.
+  claim if succeeds and suggestion.disagree_on(old @notebook.fitting, scene) {
+    @notebook.fitting.size < (old @notebook.fitting).size
   }
 
   // The task's solution is never turned away, and it wins.

@@ -46,16 +46,33 @@ pub spec fn disagree_on(fitting: [Ranking], scene: Yard) -> Bool {
   }
 }
 
+// Whichever of these rankings is the true one, no more than `most_left` would greet as it does.
+pub spec fn keeps_promise(fitting: [Ranking], idea: Suggestion) -> Bool {
+  every truth in fitting {
+    fitting.count(one => ranking.greet(one, idea.scene) == ranking.greet(truth, idea.scene))
+      <= idea.most_left
+  }
+}
+
 // Returns none if the rankings would all greet the same creatures.
 fn assess(fitting: [Ranking], scene: Yard) -> Suggestion? {
   claim if result is some(idea) { idea.scene == scene and disagree_on(fitting, scene) }
+  claim if result is some(idea) { keeps_promise(fitting, idea) }
+  claim (result is not none) == disagree_on(fitting, scene)
 
   profiles = survey.profiles(scene)
   greetings = fitting.map(candidate => ranking.greet_among(candidate, profiles))
   if greetings.all(greeting => greeting == greetings[0]) { return none }
 
   var votes = Map<Greeting, Int>()
-  for greeting in greetings { votes.increment(greeting) }
+  for at, greeting in greetings {
+    invariant every counted: Greeting {
+      (votes.get(counted) else 0) == greetings[..at].count(one => one == counted)
+    }
+
+    votes.increment(greeting)
+  }
+
   most_left = votes.values().max() else panic("there are at least two greetings")
   Suggestion { scene, outcomes: votes.size, most_left: Size(most_left) }
 }
@@ -63,14 +80,24 @@ fn assess(fitting: [Ranking], scene: Yard) -> Suggestion? {
 // The best experiment leaves the fewest rankings at worst. Of equals, the simplest is easiest to
 // read.
 fn best_of(fitting: [Ranking], scenes: [Yard]) -> Suggestion? {
-  claim if result is some(idea) { disagree_on(fitting, idea.scene) }
+  claim if result is some(idea) {
+    disagree_on(fitting, idea.scene) and keeps_promise(fitting, idea)
+  }
+
+  claim (result is not none) == any scene in scenes { disagree_on(fitting, scene) }
 
   ideas = scenes.filter_map(scene => assess(fitting, scene))
   ideas.min_by(idea => (idea.most_left, yard.all_pieces.sum(piece => idea.scene.count(piece))))
 }
 
 pub fn suggest(edit rng: Rng, fitting: [Ranking]) -> Suggestion? {
-  claim if result is some(idea) { disagree_on(fitting, idea.scene) }
+  claim if result is some(idea) {
+    disagree_on(fitting, idea.scene) and keeps_promise(fitting, idea)
+  }
+
+  claim if result is none {
+    every scene in reserve { not disagree_on(fitting, scene) }
+  }
 
   best_of(fitting, drafts(edit rng, fresh_draft_count)) else best_of(fitting, reserve)
 }
