@@ -139,6 +139,16 @@ pub fn App.touch_down(edit self) {
 // Returns who is greeted in the yard as it's now shown, if the player has seen that or been told
 // the rule.
 pub fn App.shown_landing(self) -> Landing? {
+  claim if result is some(landing) { landing.scene == @shown_yard() }
+
+  // While the case is open, this tells the player nothing that isn't in the notebook.
+  claim if @case.stage is :experiments | :final_task {
+    match result {
+      some(landing) => @case.notebook.landings.has(landing)
+      none => every landing in @case.notebook.landings { landing.scene != @shown_yard() }
+    }
+  }
+
   shown = @shown_yard()
   if @case.answer() is some(answer) {
     return Landing { scene: shown, greeted: ranking.greet(answer.secret, shown) }

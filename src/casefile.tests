@@ -1,4 +1,10 @@
+import extra/term_ui as ui
+import extra/tui { Run }
+import ./app { App }
 import ./model
+import ./player { escape, keys_to_build, right }
+import ./scatter
+import ./view
 import ./yard { Spot }
 
 fn new_case(seed: Int, depth: Depth) -> Case {
@@ -51,5 +57,70 @@ test "the landings and the notebook agree with a plain model" (
     possible = model.by_greeting(possible, scene)[greeted]
     expect current.notebook.landings.last() == some(Landing { scene, greeted })
     expect current.notebook.fitting == possible
+  }
+}
+
+// Returns a case with the same collection but another secret, which this one's solution doesn't
+// win.
+fn twin_of(edit rng: Rng, original: Case) -> Case {
+  pieces = player.collection(original.solution)
+  loop {
+    secret = rng.choice(original.notebook.candidates) else panic("there are candidates")
+    solution = scatter.set_out(edit rng, pieces)
+    if task.farmer_wins(secret, solution) and not task.farmer_wins(secret, original.solution) {
+      return Case { ..original, secret, solution }
+    }
+  }
+}
+
+// Returns the frame after each of these runs of keys, and every frame of the saucer's flights, in
+// their colors. It stops as the case closes.
+fn frames_while_open(take start: App, script: [Text]) -> List<List<List<Run>>> {
+  var state = start, session = ui.Session.new((80, 24)), frames = List<List<List<Run>>>()
+  for keys in script {
+    session.send_keys(keys)
+    loop {
+      frame =
+        session.render((edit provider) => with ui.View = edit provider { view.show(edit state) })
+      if state.case.is_closed() { return frames }
+      frames.push(frame.runs())
+      if state.flight is none { break }
+      session.advance(50ms)
+    }
+  }
+
+  panic("the script didn't close the case")
+}
+
+// This test is here because only this module can swap a case's secret.
+test "no screen tells two secrets apart before a landing does" (seed: Int, depth: Depth) {
+  var rng = random.new(seed)
+  one = App.new(seed, depth)
+  other = App { ..one, case: twin_of(edit rng, one.case) }
+  var agreed = player.random_yard(edit rng)
+  while model.greeting(one.case.secret, agreed) != model.greeting(other.case.secret, agreed) {
+    agreed = player.random_yard(edit rng)
+  }
+
+  look_around: List<Text> = [right, " ", right, escape, "?", "?", "\t", right, "\t"]
+  var script: List<Text> = ["", "i"] + look_around
+  script += ["X{keys_to_build(agreed)}", "\r"] + look_around + ["i", "t", "y", "\r"]
+  for solution in [one.case.solution, other.case.solution] {
+    script += ["X{keys_to_build(solution)}"] + look_around
+  }
+
+  script.push("\r")
+  (seen, seen_by_other) = (frames_while_open(one, script), frames_while_open(other, script))
+  expect seen.size == seen_by_other.size
+  for index, frame in seen { expect frame == seen_by_other[index] }
+}
+
+test "the collection isn't shown before the final task" (depth: Depth) {
+  one = App.new(1, depth)
+  other = App { ..one, case: new_case(2, depth) }
+  expect player.collection(one.case.solution) != player.collection(other.case.solution)
+  var state = one, other_state = other
+  for keys in ["", "Xfgcpshbw123456", "i", "\t", "\t?", "?t"] {
+    expect player.press(edit state, keys) == player.press(edit other_state, keys)
   }
 }

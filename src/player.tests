@@ -6,7 +6,7 @@ import ./casefile { Answer, Case }
 import ./scatter
 import ./task
 import ./view
-import ./yard { Creature, Kind, Perch, Yard }
+import ./yard { Creature, Kind, Perch, Piece, Yard }
 import ./yard_view
 
 const up = "\x1b[A"
@@ -54,10 +54,15 @@ pub fn peek_at_answer(case: Case) -> Answer {
   spare.answer() else panic("the case didn't close")
 }
 
+// Returns everything that stands in this yard, with the creatures first.
+pub fn collection(scene: Yard) -> List<Piece> {
+  yard.all_pieces.flat_map(piece => List.filled(scene.count(piece), piece))
+}
+
 // Returns a yard with the right collection, in which the farmer loses.
 pub fn losing_yard(answer: Answer) -> Yard {
   var rng = random.new(0)
-  pieces = yard.all_pieces.flat_map(piece => List.filled(answer.solution.count(piece), piece))
+  pieces = collection(answer.solution)
   loop {
     scene = scatter.set_out(edit rng, pieces)
     if not task.farmer_wins(answer.secret, scene) { return scene }
