@@ -30,9 +30,40 @@ pub type Case {
   claim @notebook.fitting.has(@secret)
   // The final task has a solution.
   claim task.farmer_wins(@secret, @solution)
+  // The player is told the truth about how many tests there may be.
+  claim @notebook.candidates == ranking.all_rankings(@depth)
+  claim every method { @depth == old @depth }
+  // There are never more than 3, 5 or 7 experiments, and then the final landing.
+  claim @notebook.landings.size
+    <= [3, 5, 7][@depth - 1] + if @stage is :won | :lost { 1 } else { 0 }
+  // A closed case ends with a landing on the whole collection, and that decided the verdict.
+  claim if @stage is :won | :lost {
+    @notebook.landings.last() is some(final)
+      and has_same_pieces(final.scene, @solution)
+      and (@stage is :won) == greets_farmer_alone(final)
+  }
+  // A case only goes forward. It takes one more landing to close it, and then nothing changes.
+  claim every method {
+    match (old @stage, @stage) {
+      (:experiments, :experiments | :final_task) => true
+      (:final_task, :final_task) => @notebook == old @notebook
+      (:final_task, :won | :lost) => @notebook.landings.size == (old @notebook.landings).size + 1
+      else => self == old self
+    }
+  }
+
+spec fn has_same_pieces(one: Yard, other: Yard) -> Bool {
+  every piece: Piece { one.count(piece) == other.count(piece) }
+}
+
+spec fn greets_farmer_alone(landing: Landing) -> Bool {
+  landing.greeted is [spot]
+    and landing.scene.squares[spot] is :open(_, some(creature))
+    and creature.kind is :farmer
+}
 
 pub fn Case.new(edit rng: Rng, depth: Depth) -> Case {
-  claim result.notebook.candidates == ranking.all_rankings(depth)
+  claim result.depth == depth and result.notebook.candidates == ranking.all_rankings(depth)
   claim result.notebook.landings.is_empty() and result.stage is :experiments
 
   blank = Notebook.new(depth)
@@ -70,6 +101,14 @@ pub fn Case.refusal(self, scene: Yard) -> Refusal? {
   claim if @stage is :final_task {
     (result is none)
       == every piece in yard.all_pieces { scene.count(piece) == @solution.count(piece) }
+  }
+
+  // While experiments are left, they land on any new yard with two creatures, and on no other.
+  claim if @stage is :experiments {
+    (result is none)
+      == (@notebook.landings.size < [3, 5, 7][@depth - 1]
+        and scene.creature_count() >= 2
+        and every landing in @notebook.landings { landing.scene != scene })
   }
 
   match @stage {

@@ -25,3 +25,24 @@ test "a piece never brings another with it" (square: Square, piece: Piece) {
   changed = square.toggled(piece) else return
   expect all_pieces.all(other => other == piece or square.holds(other) or not changed.holds(other))
 }
+
+// The claims about the final task's collection rest on this count.
+test "a count finds each piece wherever it is, and nothing else" (scene: Yard) {
+  var names = List<Text>()
+  for square in scene.squares {
+    match square {
+      :fence => names.push("fence")
+      :trough => names.push("trough")
+      :open(perch, occupant) => {
+        names.push(perch.name)
+        creature = occupant else continue
+        names.push(creature.kind.name)
+        if creature.has_hat { names.push("hat") }
+        if creature.has_sack { names.push("sack") }
+      }
+    }
+  }
+
+  expect all_pieces.all(piece => scene.count(piece) == names.count(name => name == piece.name()))
+  expect scene.creature_count() == names.count(name => Kind.from_name(name) is not none)
+}
