@@ -62,12 +62,19 @@ spec fn greets_farmer_alone(landing: Landing) -> Bool {
     and creature.kind is :farmer
 }
 
+// Each candidate is as likely as any other.
+fn draw_secret(edit rng: Rng, candidates: [Ranking]) -> Ranking {
+  claim candidates.has(result)
+
+  candidates[rng.below(candidates.size)]
+}
+
 pub fn Case.new(edit rng: Rng, depth: Depth) -> Case {
   claim result.depth == depth and result.notebook.candidates == ranking.all_rankings(depth)
   claim result.notebook.landings.is_empty() and result.stage is :experiments
 
   blank = Notebook.new(depth)
-  secret = blank.candidates[rng.below(blank.candidates.size)]
+  secret = draw_secret(edit rng, blank.candidates)
   Case {
     secret,
     solution: task.devise(edit rng, secret),

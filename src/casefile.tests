@@ -14,6 +14,22 @@ fn new_case(seed: Int, depth: Depth) -> Case {
 
 fn cow_and_hen(hen: Spot) -> Yard { Yard.of([(0, :creature(:cow)), (hen, :creature(:hen))]) }
 
+test "the secret is drawn evenly from all of the candidates" {
+  candidates = ranking.all_rankings(each(1, 2, 3))
+  var rng = random.new(1), times_drawn = Map<Ranking, Int>()
+  for _ in 0..candidates.size * 200 { times_drawn.increment(draw_secret(edit rng, candidates)) }
+
+  // Each is expected 200 times, and 70 is five standard deviations.
+  expect times_drawn.size == candidates.size
+  expect times_drawn.all((_, times) => 130 <= times <= 270)
+}
+
+// Making a whole case is too slow to repeat that often, so this ties it to the test above.
+test "a new case's secret comes from that draw" (seed: Int, depth: Depth) {
+  var rng = random.new(seed)
+  expect new_case(seed, depth).secret == draw_secret(edit rng, ranking.all_rankings(depth))
+}
+
 test "a case allows 3, 5 or 7 experiments" {
   (depth, allowed) = each((1, 3), (2, 5), (3, 7))
   var current = new_case(1, Depth(depth))

@@ -13,7 +13,7 @@ import ./view
 // Arrange a farmyard to find out how visiting aliens decide who is in charge.
 data Options {
   tests: Depth = 1,  // start with rankings of up to this many tests
-  seed: Int?,        // play the same cases each time
+  seed: Int?,        // start with the same case each time
 }
 
 Options is cli.Cli {}

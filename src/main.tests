@@ -19,6 +19,24 @@ test "q quits, and the terminal is put back" {
   expect Stdout.out.contains("THEY GREETED THE COWS FIRST") and Stdout.out.contains("Notebook")
 }
 
+// Returns all that's drawn while a player goes straight to the final task, and quits.
+fn first_task(take arguments: List<Text>) -> List<u8> {
+  Env.arguments = arguments
+  Stdout.out.clear()
+  Stdin.after(1s, "\rty")
+  Stdin.after(2s, "q")
+  _ = main()
+  Stdout.out
+}
+
+test "each run has a new case, unless it's given a seed" {
+  run_as_written()
+  expect first_task(["--tests", "3"]).contains("1,862 of 1,862")
+  expect first_task([]) != first_task([])
+  expect first_task(["--seed", "7"]) == first_task(["--seed", "7"])
+  expect first_task(["--seed", "7"]) != first_task(["--seed", "8"])
+}
+
 test "Ctrl-C isn't a success" {
   run_as_written()
   Stdin.after(1s, "\x03")

@@ -128,6 +128,18 @@ test "each win brings longer rankings, up to three tests" {
   }
 }
 
+test "each case has a newly drawn secret" {
+  var state = App.new(1, 3), secrets = Set<ranking.Ranking>()
+  for _ in 0..5 {
+    answer = peek_at_answer(state.case)
+    secrets.add(answer.secret)
+    _ = press(edit state, "ty{keys_to_build(answer.solution)}\r")
+    _ = press(edit state, "n")
+  }
+
+  expect secrets.size == 5
+}
+
 test "i sets out an idea, until there's nothing left to learn" {
   var state = App.new(1, 1)
   before = state.yard
