@@ -18,6 +18,12 @@ pub type Ranking = List<Test>
 // The spots of the creatures that are greeted, in order.
 pub type Greeting = List<Spot>
 
+spec fn is_rising(spots: [Spot]) -> Bool {
+  every later in 0..spots.size {
+    every earlier in 0..later { spots[earlier] < spots[later] }
+  }
+}
+
 spec fn does_better(test: Test, one: Profile, other: Profile) -> Bool {
   match test.preference {
     :most => one.value(test.measure) > other.value(test.measure)
@@ -64,6 +70,7 @@ pub fn greet_among(ranking: Ranking, profiles: [Profile]) -> Greeting {
 
   // The aliens never leave without greeting somebody, unless there's nobody there.
   claim result.is_empty() == profiles.is_empty()
+  claim if is_rising(profiles.map(one => one.spot)) { is_rising(result) }
 
   var greeted = Greeting(), best = -1
   for at, profile in profiles {
@@ -79,6 +86,8 @@ pub fn greet_among(ranking: Ranking, profiles: [Profile]) -> Greeting {
         profiles[i].spot == spot and merit(ranking, profiles[i]) == best
       }
     }
+
+    invariant if is_rising(profiles.map(one => one.spot)) { is_rising(greeted) }
 
     current = merit(ranking, profile)
     if current > best {
@@ -101,6 +110,20 @@ pub fn greet_among(ranking: Ranking, profiles: [Profile]) -> Greeting {
 }
 
 pub fn greet(ranking: Ranking, scene: Yard) -> Greeting {
+  claim every spot: Spot {
+    result.has(spot) == any one in survey.profiles(scene) {
+      one.spot == spot
+        and every other in survey.profiles(scene) { not outranks(ranking, other, one) }
+    }
+  }
+
+  // The aliens never salute a prop or the grass, and never ignore a yard that has a creature.
+  claim every spot in result { scene.squares[spot] is :open(_, some(_)) }
+  claim result.is_empty() == every square in scene.squares { square is not :open(_, some(_)) }
+
+  // Nobody is greeted twice, so a creature who wins is greeted alone.
+  claim is_rising(result)
+
   greet_among(ranking, survey.profiles(scene))
 }
 

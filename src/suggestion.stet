@@ -62,6 +62,7 @@ fn assess(fitting: [Ranking], scene: Yard) -> Suggestion? {
 
   profiles = survey.profiles(scene)
   greetings = fitting.map(candidate => ranking.greet_among(candidate, profiles))
+  prove greetings == fitting.map(candidate => ranking.greet(candidate, scene))
   if greetings.all(greeting => greeting == greetings[0]) { return none }
 
   var votes = Map<Greeting, Int>()
