@@ -10,8 +10,9 @@ pub fn fits(candidate: Ranking, landing: Landing) -> Bool {
   ranking.greet(candidate, landing.scene) == landing.greeted
 }
 
+// This doesn't call `fits`, so that a slip there can't change the claims too.
 pub spec fn fits_all(candidate: Ranking, landings: [Landing]) -> Bool {
-  every landing in landings { fits(candidate, landing) }
+  every landing in landings { ranking.greet(candidate, landing.scene) == landing.greeted }
 }
 
 proof fn filter_twice<T: Exact>(
@@ -55,5 +56,9 @@ pub fn Notebook.record(edit self, landing: Landing) {
 }
 
 pub fn Notebook.count_starting_with(self, test: Test) -> Size {
+  claim result == @candidates
+    .filter(candidate => fits_all(candidate, @landings))
+    .count(candidate => candidate[0] == test)
+
   @fitting.count(candidate => candidate[0] == test)
 }
