@@ -30,6 +30,7 @@
 - Ideas are free, but landing on one uses an experiment.
 - Going on to the final task gives up any experiments that are left, so the game asks first. The
   collection is shown only then, and there's one landing for it.
+- The final task can be lost as well as won. Its collection has one farmer and at least two rivals.
 - After a lost case, the next one allows the same number of tests.
 - A key that's pressed while the saucer is flying lands it at once, and then acts as usual, except
   that Enter only lands it.

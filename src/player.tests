@@ -63,10 +63,12 @@ pub fn collection(scene: Yard) -> List<Piece> {
 pub fn losing_yard(answer: Answer) -> Yard {
   var rng = random.new(0)
   pieces = collection(answer.solution)
-  loop {
+  for _ in 0..1000 {
     scene = scatter.set_out(edit rng, pieces)
     if not task.farmer_wins(answer.secret, scene) { return scene }
   }
+
+  panic("this task can't be lost")
 }
 
 // Returns a yard with at least two creatures. It may be nearly empty or nearly full, and it has

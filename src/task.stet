@@ -12,6 +12,9 @@ const yards_per_collection = 80
 // A collection is too easy if more of its random yards than this are solutions.
 const max_lucky_wins = 16
 
+// With more than this, it isn't used even if there's no other, since the plain task is harder.
+const max_usable_wins = 40
+
 pub fn is_farmer_alone(scene: Yard, greeted: [Spot]) -> Bool {
   greeted is [spot] and scene.squares[spot].holds(:creature(:farmer))
 }
@@ -21,21 +24,26 @@ pub fn farmer_wins(secret: Ranking, scene: Yard) -> Bool {
 }
 
 // Returns a yard where this test picks out the farmer, so it's a solution whatever tests follow.
+// The rivals would tie with the farmer but for how they're set out, so the task can be lost too.
 fn plain_solution(test: Test) -> Yard {
   is_most = test.preference is :most
-  (farmer, rival) = (Spot(1), Spot(5))
+  farmer = Spot(1)
+  rivals: List<Spot> = if is_most and test.measure is :neighbors { [0, 2, 7] } else { [4, 5, 11] }
   var scene = Yard {}
   scene.add(farmer, :creature(:farmer))
-  scene.add(rival, :creature(if is_most { :worm } else { :cow }))
+  for spot in rivals {
+    scene.add(spot, :creature(if test.measure is :legs { :hen } else { :pig }))
+  }
+
+  raised: List<Spot> = if is_most { [farmer] } else { rivals }
   match test.measure {
-    :legs | :weight => {}
-    :height => scene.add(if is_most { farmer } else { rival }, :prop(:bale))
-    :hat => scene.add(if is_most { farmer } else { rival }, :prop(:hat))
-    :fence => scene.add(if is_most { 4 } else { 2 }, :prop(:fence))
-    :trough => scene.add(if is_most { 4 } else { 2 }, :prop(:trough))
-    :neighbors => for spot in (if is_most { [Spot(0), 2] } else { [Spot(4), 11] }) {
-      scene.add(spot, :creature(:hen))
-    }
+    :legs => for spot in raised { scene.add(spot, :prop(:stool)) }
+    :weight => for spot in raised { scene.add(spot, :prop(:sack)) }
+    :height => for spot in raised { scene.add(spot, :prop(:bale)) }
+    :hat => for spot in raised { scene.add(spot, :prop(:hat)) }
+    :fence => scene.add(if is_most { 10 } else { 0 }, :prop(:fence))
+    :trough => scene.add(if is_most { 10 } else { 0 }, :prop(:trough))
+    :neighbors => {}
   }
 
   scene
@@ -87,7 +95,9 @@ pub fn devise(edit rng: Rng, secret: Ranking) -> Yard {
   var trials = List<Trial>()
   for _ in 0..collections_to_try {
     pieces = random_collection(edit rng)
-    if try_collection(edit rng, secret, pieces) is some(trial) { trials.push(trial) }
+    if try_collection(edit rng, secret, pieces) is some(trial) and trial.wins <= max_usable_wins {
+      trials.push(trial)
+    }
   }
 
   best = trials.min_by(trial => (trial.wins > max_lucky_wins, -trial.fewest_tests, trial.wins))

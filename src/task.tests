@@ -1,4 +1,6 @@
 import ./helpers { least, most }
+import ./player { collection }
+import ./survey
 
 test "the farmer doesn't win by sharing the greeting" {
   scene = Yard.of([(0, :creature(:farmer)), (5, :creature(:hen))])
@@ -23,11 +25,40 @@ test "a task is seldom solved by luck" {
   var rng = random.new(1), wins = 0
   for secret in rng.sample(ranking.all_rankings(3), 10) {
     solution = devise(edit rng, secret)
-    pieces = yard.all_pieces.flat_map(piece => List.filled(solution.count(piece), piece))
-    for _ in 0..100 {
-      if farmer_wins(secret, scatter.set_out(edit rng, pieces)) { wins += 1 }
-    }
+    wins += lucky_wins(edit rng, secret, solution)
   }
 
   expect wins < 150
+}
+
+// Returns how many of 100 random ways to set out this solution's pieces are solutions too.
+fn lucky_wins(edit rng: Rng, secret: Ranking, solution: Yard) -> Size {
+  pieces = collection(solution)
+  List
+    .filled_by(100, _ => scatter.set_out(edit rng, pieces))
+    .count(scene => farmer_wins(secret, scene))
+}
+
+test "every fallback task has rivals, and is lost if the farmer trades places with one" {
+  for secret in ranking.all_rankings(3) {
+    var scene = plain_solution(secret[0])
+    expect scene.count(:creature(:farmer)) == 1 and scene.creature_count() >= 3
+    rival =
+      survey.profiles(scene).last_where(one => one.kind != :farmer) else panic("there are some")
+    scene.add(1, :creature(rival.kind))
+    scene.add(rival.spot, :creature(:farmer))
+    expect collection(scene) == collection(plain_solution(secret[0]))
+    expect not farmer_wins(secret, scene)
+  }
+}
+
+// The average above hid that "lightest" mostly got a farmer and a cow, which couldn't be lost.
+test "luck loses more often than it wins, for each first test" {
+  test = each(ranking.all_tests)
+  var rng = random.new(11)
+  expect lucky_wins(edit rng, [test], plain_solution(test)) < 50
+  for _ in 0..5 {
+    solution = devise(edit rng, [test])
+    expect lucky_wins(edit rng, [test], solution) < 50
+  }
 }

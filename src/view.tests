@@ -119,6 +119,13 @@ test "a lost case shows a solution, and the next is no harder" {
   expect press(edit state, "n").contains("Case 2 · 5 experiments left")
 }
 
+test "a case about the lightest creature can be lost" {
+  var state = App.new(11, 1)
+  answer = peek_at_answer(state.case)
+  expect words.ranking_title(answer.secret) == "lightest"
+  expect press(edit state, "ty{keys_to_build(losing_yard(answer))}\r").contains("You lose")
+}
+
 test "each win brings longer rankings, up to three tests" {
   var state = App.new(1, 1)
   for count in ["182", "1,862", "1,862"] {
