@@ -80,13 +80,15 @@ test "the landings and the notebook agree with a plain model" (
 // win.
 fn twin_of(edit rng: Rng, original: Case) -> Case {
   pieces = player.collection(original.solution)
-  loop {
+  for _ in 0..100_000 {
     secret = rng.choice(original.notebook.candidates) else panic("there are candidates")
     solution = scatter.set_out(edit rng, pieces)
     if task.farmer_wins(secret, solution) and not task.farmer_wins(secret, original.solution) {
       return Case { ..original, secret, solution }
     }
   }
+
+  panic("this collection suits no other secret")
 }
 
 // Returns the frame after each of these runs of keys, and every frame of the saucer's flights, in

@@ -34,11 +34,14 @@ pub fn press(edit state: App, keys: Str) -> Text {
 
 // Returns the keys that set out this scene in an empty yard.
 pub fn keys_to_build(scene: Yard) -> Text {
-  var keys = ""
+  var keys = left.repeat(5) + up.repeat(3), cursor = 0
   for spot, square in scene.squares {
     pieces = yard.all_pieces.filter(piece => square.holds(piece))
     if pieces.is_empty() { continue }
-    keys.add(left.repeat(5) + up.repeat(3) + right.repeat(spot % 6) + down.repeat(spot / 6))
+    across = spot % 6 - cursor % 6
+    keys.add((if across < 0 { left } else { right }).repeat(across.abs()))
+    keys.add(down.repeat(spot / 6 - cursor / 6))
+    cursor = spot
     for piece in pieces { keys.push_char(yard_view.key_for(piece)) }
   }
 

@@ -61,11 +61,30 @@ test "a landing shows who was greeted until the yard changes, and the notebook n
   expect not press(edit state, "p").contains("»")
 }
 
+test "the player is told how many tests the ranking may have" {
+  (depth, told) = each(
+    (1, "by one secret test."),
+    (2, "break ties by a second."),
+    (3, "up to three secret tests"),
+  )
+  var state = App.new(1, Depth(depth))
+  expect press(edit state, "").contains(told)
+}
+
+test "Enter puts a lifted square down, so the aliens see the yard as it's shown" {
+  var state = with_empty_yard()
+  _ = press(edit state, "c{right}h {down}\r")
+  expect state.case.notebook.landings.map(landing => landing.scene)
+    == [Yard.of([(0, :creature(:cow)), (7, :creature(:hen))])]
+}
+
 test "a second Enter doesn't use up an experiment" {
   var state = App.new(1, 1)
   _ = press(edit state, "\r")
   screen = press(edit state, "\r")
   expect screen.contains("That was landing 1.") and screen.contains("2 experiments left")
+  _ = press(edit state, "p\r")
+  expect press(edit state, "\r").contains("That was landing 2.")
 }
 
 test "the final task can be won from the keyboard" (seed: Int, depth: Depth) {

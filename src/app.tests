@@ -1,0 +1,74 @@
+// These tests press keys at random, and hold the whole game to its rules after each one.
+import extra/term_ui as ui
+import ./model
+import ./player { keys_to_build, peek_at_answer, press, render }
+import ./screen
+
+// Random keys would seldom set out a whole collection, so some runs start with that done.
+type Start = new_case | ready_to_win | ready_to_lose
+
+fn start_at(start: Start, seed: Int, depth: Depth) -> App {
+  var state = App.new(seed, depth)
+  answer = peek_at_answer(state.case)
+  _ = press(edit state, match start {
+    :new_case => ""
+    :ready_to_win => "\rty{keys_to_build(answer.solution)}"
+    :ready_to_lose => "\rty{keys_to_build(player.losing_yard(answer))}"
+  })
+
+  state
+}
+
+// Sends one of the keys that the screen listens for, other than q. Enter gets more than its share.
+fn send_any_key(edit rng: Rng, edit session: ui.Session) {
+  events = session.active_events().filter(event => event != :key(:char('q'), :plain))
+  session.send_event(
+    if rng.chance(0.15) { :key(:enter, :plain) } else { events[rng.below(events.size)] }
+  )
+}
+
+fn expect_true_screen(shown: Str, state: App, answer: casefile.Answer) {
+  scene = screen.drawn_yard(shown)
+  landings = state.case.notebook.landings
+  is_closed = state.case.is_closed()
+  is_known = is_closed or landings.any(landing => landing.scene == scene)
+  greeted: List<Spot> = if is_known { model.greeting(answer.secret, scene) } else { [] }
+  expect screen.beamed(shown) == greeted
+  expect shown.contains("╭ The rule") == is_closed
+  if not is_closed { return }
+
+  final = landings[landings.size - 1]
+  is_won = final.greeted is [spot] and final.scene.squares[spot].creature()?.kind == :farmer
+  expect player.collection(final.scene) == player.collection(answer.solution)
+  expect shown.contains("You win!") == is_won and shown.contains("You lose") != is_won
+  expect scene == if shown.contains("One solution") { answer.solution } else { final.scene }
+}
+
+test "whatever the keys, one ranking decides every landing, and the screen is true" (
+  seed: Int,
+  depth: Depth,
+) {
+  var state = start_at(each(Start.all), seed, depth), answer = peek_at_answer(state.case)
+  var rng = random.new(seed), session = ui.Session.new((80, 24))
+  var last_seen = screen.drawn_yard(render(edit session, edit state))
+  for _ in 0..80 {
+    before = state
+    send_any_key(edit rng, edit session)
+    shown = render(edit session, edit state)
+    if state.case_number != before.case_number {
+      expect before.case.is_closed()
+      answer = peek_at_answer(state.case)
+    } else if before.flight is none {
+      expect state.case.notebook == before.case.notebook
+    } else {
+      // The key lands the saucer, on the yard that the player saw when they invited it.
+      landing = Landing { scene: last_seen, greeted: model.greeting(answer.secret, last_seen) }
+      expect state.case.notebook.landings == before.case.notebook.landings + [landing]
+    }
+
+    if state.screen is :farmyard and state.flight is none and state.question is none {
+      expect_true_screen(shown, state, answer)
+      last_seen = screen.drawn_yard(shown)
+    }
+  }
+}
