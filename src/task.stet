@@ -87,21 +87,26 @@ fn try_collection(edit rng: Rng, secret: Ranking, pieces: [Piece]) -> Trial? {
   trial
 }
 
-// Returns the solution of a new task. The best task is one that luck seldom solves, and that takes
-// as much of the ranking as possible.
+// The best task is one that luck seldom solves, and that takes as much of the ranking as possible.
+fn best_trial(trials: [Trial]) -> Trial? {
+  claim if result is some(best) { best.wins * 2 <= yards_per_collection }
+  claim (result is none) == every trial in trials { trial.wins * 2 > yards_per_collection }
+
+  usable = trials.filter(trial => trial.wins <= max_usable_wins)
+  usable.min_by(trial => (trial.wins > max_lucky_wins, -trial.fewest_tests, trial.wins))
+}
+
+// Returns the solution of a new task.
 pub fn devise(edit rng: Rng, secret: Ranking) -> Yard {
   claim farmer_wins(secret, result)
 
   var trials = List<Trial>()
   for _ in 0..collections_to_try {
     pieces = random_collection(edit rng)
-    if try_collection(edit rng, secret, pieces) is some(trial) and trial.wins <= max_usable_wins {
-      trials.push(trial)
-    }
+    if try_collection(edit rng, secret, pieces) is some(trial) { trials.push(trial) }
   }
 
-  best = trials.min_by(trial => (trial.wins > max_lucky_wins, -trial.fewest_tests, trial.wins))
-  solution = best?.solution else plain_solution(secret[0])
+  solution = best_trial(trials)?.solution else plain_solution(secret[0])
   if not farmer_wins(secret, solution) { panic("the task's solution doesn't solve it") }
   solution
 }
