@@ -116,6 +116,14 @@ test "q asks first if there are landings to lose" {
   expect session.has_quit() == quits
 }
 
+test "q doesn't ask once the case is closed" {
+  var state = App.new(1, 1), session = ui.Session.new((80, 24))
+  _ = press(edit state, "ty{keys_to_build(peek_at_answer(state.case).solution)}\r")
+  session.send_keys("q")
+  _ = render(edit session, edit state)
+  expect session.has_quit()
+}
+
 test "the rule is shown after the final landing, and not before" (seed: Int, depth: Depth) {
   var state = App.new(seed, depth)
   answer = peek_at_answer(state.case)
@@ -174,6 +182,19 @@ test "i sets out an idea, until there's nothing left to learn" {
   expect press(edit state, "i").contains("no experiment can tell you more")
 }
 
+test "the player is sent on to the task only when one ranking is left" {
+  var state = App.new(1, 1)
+  expect not press(edit state, "\r").contains("Only one ranking fits")
+  expect press(edit state, "i\r").contains("Only one ranking fits. Press t")
+}
+
+test "there's no idea once the experiments are over" {
+  var state = App.new(1, 1)
+  _ = press(edit state, each("\rp\rb\r", "tyf"))
+  before = state.yard
+  expect not press(edit state, "i").contains("The notebook's idea") and state.yard == before
+}
+
 test "the notebook lists the rankings that fit, and each landing's measurements" {
   var state = App.new(1, 1)
   screen = press(edit state, "\r\t")
@@ -223,6 +244,17 @@ test "the help names every test, and leaves the yard as it was" {
   expect ranking.all_tests.all(test => screen.contains(words.test_title(test)))
   expect screen.contains("go on to the final task")
   expect press(edit state, "c\r") == before
+}
+
+test "the help and the inspector give each prop's real effect" {
+  var state = with_empty_yard()
+  help_page = press(edit state, "?")
+  (stool, bale) = (yard.Perch.stool, yard.Perch.bale)
+  expect help_page.contains("a stool's {stool.legs} legs count too")
+  expect help_page.contains("a stool is {stool.height}, and a bale {bale.height}")
+  expect help_page.contains("a sack adds 1")
+  expect words.prop_effect(:stool).contains("height {stool.height}, and its {stool.legs} legs")
+  expect words.prop_effect(:bale).contains("height {bale.height}.")
 }
 
 test "a small window asks for room, and no key changes what can't be seen" {
