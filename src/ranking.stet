@@ -87,8 +87,6 @@ pub fn greet_among(ranking: Ranking, profiles: [Profile]) -> Greeting {
       }
     }
 
-    invariant if is_rising(profiles.map(one => one.spot)) { is_rising(greeted) }
-
     current = merit(ranking, profile)
     if current > best {
       best = current

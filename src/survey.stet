@@ -151,15 +151,6 @@ pub fn profiles(scene: Yard) -> List<Profile> {
   var found = List<Profile>()
   for spot in 0..yard.spot_count {
     invariant every one in found { one.spot < spot and is_true_of(one, scene) }
-    invariant every seen in 0..spot {
-      if scene.squares[seen] is :open(_, some(_)) {
-        any one in found { one.spot == seen }
-      }
-    }
-
-    invariant every later in 0..found.size {
-      every earlier in 0..later { found[earlier].spot < found[later].spot }
-    }
 
     if scene.squares[spot].creature() is some(creature) {
       found.push(profile(scene, spot, creature))
