@@ -38,17 +38,26 @@ Height is 0 on the grass, 1 on a stool and 2 on a bale. The aliens count a stool
 occupant's, and a sack adds 1 to its carrier's weight.
 
 ## What's proved
-- Given the creatures' measurements, the aliens greet exactly those whom nobody outranks, and that's
-  always somebody. Taking the measurements is only tested.
-- A case keeps one ranking and one task, and every landing in its notebook went by that ranking.
-- The notebook keeps exactly the candidates that fit every landing, and never crosses out the true
-  one. That the candidates are all of the rankings, once each, is tested in full. What it means to
-  fit one landing is tested against a plain model.
-- Two rankings that it was given disagree about any experiment that the suggester returns. Passing
-  it the ones that fit is only tested, and so is finding an idea whenever two are left.
-- The final landing is accepted just when the yard has the same count of each piece as the
-  collection, and it wins just when the aliens greet the farmer alone.
-- A case gives out its ranking only once it's won or lost.
+The proofs stop at the game's state. None of them is about the keys, or what's drawn.
+- **The greeting.** Every creature in the yard is measured once, as described above. The aliens
+  greet exactly those whom nobody outranks, and that's somebody whenever the yard has a creature.
+  The table of legs and weights is only tested, and so is which measurement each test reads.
+- **One ranking.** A case keeps one ranking and one task, and every landing in its notebook went by
+  that ranking. That the interface keeps the same case until it's closed is only tested.
+- **The notebook** keeps exactly the candidates that fit every landing, counts them rightly by their
+  first test, and never crosses out the true one. That the candidates are all of the rankings, once
+  each, is tested in full.
+- **Ideas.** Rankings that still fit disagree about any idea that's set out, so landing on it rules
+  out at least one, and leaves no more than the idea says. There's an idea whenever the fitting
+  rankings disagree about one of 400 reserve yards. That those tell every two rankings apart is
+  tested in full. That an idea has the two creatures that a landing needs is only tested.
+- **Experiments.** A case allows 3, 5 or 7. While any are left, a yard is accepted just when it's
+  new and has at least two creatures.
+- **The verdict.** The final landing is accepted just when the yard has the same count of each piece
+  as the collection, and it wins just when the aliens greet the farmer alone. Nothing else closes a
+  case, and nothing reopens one. Counting the pieces and creatures in a yard is only tested.
+- **The secret.** A case gives out its ranking only once it's won or lost. Until then, a greeting
+  that's handed to the yard's screen is always one from the notebook.
 
 ## What's checked at run time
 A task is made from one of its own solutions, which is checked against the ranking as each case
@@ -56,7 +65,12 @@ begins. It's proved that this solution is then accepted and wins. A test shows t
 1,862 rankings has a task to fall back on, so making a case doesn't fail.
 
 ## What's only tested
-The keys, the screens, the number of experiments, and that a task is seldom solved by luck.
+- The keys and the screens. Tests read the yard, the beam, the notebook, the collection and the
+  reveal back from the screen, and compare them with a plain model of the rules.
+- That no screen gives the secret away. Two cases with different secrets are played with the same
+  keys, and have to look the same until the final landing is over.
+- That each test's title says whom it picks, and that the secret is drawn evenly.
+- That a task can be lost, and that luck loses it more often than it wins.
 
 ## Where things are
 | In src/ | What it has |
@@ -67,3 +81,6 @@ The keys, the screens, the number of experiments, and that a task is seldom solv
 | casefile | One case and its secret |
 | app, view, main | The interface's state, its keys, and running it on a terminal |
 | yard_view, notebook_view, help_view, art, words | The screens, their pictures and their prose |
+
+Tests share model.tests, which is the plain model, player.tests, which presses keys, and
+screen.tests, which reads a screen back.
