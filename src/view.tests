@@ -124,6 +124,17 @@ test "q doesn't ask once the case is closed" {
   expect session.has_quit()
 }
 
+test "q during the final flight doesn't quit before the verdict and the rule are shown" {
+  var state = App.new(1, 1), session = ui.Session.new((80, 24))
+  _ = press(edit state, "\r")
+  session.send_keys("ty{keys_to_build(peek_at_answer(state.case).solution)}\r")
+  expect render(edit session, edit state).contains("The saucer looks")
+  session.send_keys("q")
+  screen = render(edit session, edit state)
+  expect not session.has_quit()
+  expect screen.contains("You win!") and screen.contains("The rule")
+}
+
 test "the rule is shown after the final landing, and not before" (seed: Int, depth: Depth) {
   var state = App.new(seed, depth)
   answer = peek_at_answer(state.case)
