@@ -1,4 +1,4 @@
-// These tests press keys at random, and hold the whole game to its rules after each one.
+// These tests press any key, or keys at random, and hold the whole game to its rules after each.
 import extra/term_ui as ui
 import ./model
 import ./player { keys_to_build, peek_at_answer, press, render }
@@ -71,4 +71,31 @@ test "whatever the keys, one ranking decides every landing, and the screen is tr
       last_seen = screen.drawn_yard(shown)
     }
   }
+}
+
+// Returns the game, and its session, as the saucer sets off for the final landing.
+fn in_final_flight(start: Start) -> (App, ui.Session) {
+  var state = start_at(start, 1, 1), session = ui.Session.new((80, 24))
+  session.send_keys("\r")
+  expect render(edit session, edit state).contains("The saucer looks")
+  (state, session)
+}
+
+test "the reveal is the next screen after the final flight, whatever is pressed during it" {
+  start: Start = each(:ready_to_win, :ready_to_lose)
+  var (waiting, _) = in_final_flight(start)
+  reveal_screen = press(edit waiting, "")
+  expect reveal_screen.contains("╭ The rule")
+
+  var (state, session) = in_final_flight(start)
+  session.send_event(each(player.every_key))
+  expect render(edit session, edit state) == reveal_screen
+  expect not session.has_quit()
+}
+
+test "Ctrl-C stops the game even during the final flight" {
+  var (state, session) = in_final_flight(:ready_to_win)
+  session.send_keys("\x03")
+  _ = render(edit session, edit state)
+  expect session.has_quit()
 }

@@ -1,6 +1,7 @@
 // Helpers for tests that play the game. A Session runs the view with no terminal.
 import random { Rng }
 import extra/term_ui as ui
+import extra/tui { Event, Key }
 import ./app { App }
 import ./casefile { Answer, Case }
 import ./scatter
@@ -14,6 +15,28 @@ pub const left = "\x1b[D"
 pub const right = "\x1b[C"
 pub const down = "\x1b[B"
 pub const escape = "\x1b"
+
+const named_keys: List<Key> = [
+  :enter,
+  :tab,
+  :backspace,
+  :escape,
+  :up,
+  :down,
+  :left,
+  :right,
+  :home,
+  :end,
+  :page_up,
+  :page_down,
+  :insert,
+  :delete,
+]
+
+// Those and the printable ASCII characters, whether or not the game has a use for them.
+pub const every_key: List<Event> = (
+  named_keys + List.filled_by(95, index => Key.char(Char(u8(' ' + index))))
+).map(key => Event.key(key, :plain))
 
 pub fn render(edit session: ui.Session, edit state: App) -> Text {
   session.render((edit provider) => with ui.View = edit provider { view.show(edit state) }).text()
