@@ -15,7 +15,7 @@
    never crosses out the true one.
 5. A suggested experiment is never a waste: rankings that still fit disagree about it.
 6. I win only by setting out the whole collection and having the farmer greeted alone.
-7. The rule isn't revealed until the final landing is over.
+7. The rule is revealed when the final landing is over, and not before.
 
 ## Other rules that a player would notice
 - The player is told how many tests a case's ranking may have. The secret is drawn evenly from all
@@ -33,5 +33,6 @@
 - The final task can be lost as well as won. Its collection has one farmer and at least two rivals.
 - After a lost case, the next one allows the same number of tests.
 - A key that's pressed while the saucer is flying lands it at once, and then acts as usual, except
-  that Enter only lands it.
+  that Enter only lands it. In the final flight every key only lands it, even `q`, so that the
+  verdict and the rule are seen. Ctrl-C and Ctrl-Z work at any time.
 - `q` asks first if an open case has any landings.

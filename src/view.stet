@@ -21,9 +21,10 @@ pub fn show(edit state: App) {
     if state.flight is none { return false }
 
     // Any key hurries the saucer down first. That's all that Enter does, or it would invite
-    // another.
+    // another. It's all that any key does in the final flight, so that the reveal is seen, but
+    // Ctrl-C and the like still have to get through.
     state.touch_down()
-    event is :key(:enter, _)
+    event is :key(:enter, _) or (state.case.is_closed() and event is not :key(_, :ctrl))
   })
 
   if state.flight is not none and ui.every("saucer", frame_time) { state.fly_on() }
