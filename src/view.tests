@@ -206,6 +206,19 @@ test "there's no idea once the experiments are over" {
   expect not press(edit state, "i").contains("The notebook's idea") and state.yard == before
 }
 
+test "a key that belongs to another stage does nothing" {
+  var state = App.new(1, 1)
+  answer = peek_at_answer(state.case)
+  (lead_up, idle_keys) = each(
+    ("", "na"),
+    ("ty", "itna"),
+    ("ty{keys_to_build(answer.solution)}\r", "itafx X\r"),
+    ("ty{keys_to_build(losing_yard(answer))}\r", "itfx X\r"),
+  )
+  before = press(edit state, lead_up)
+  for key in idle_keys.chars { expect press(edit state, "{key}") == before }
+}
+
 test "the notebook lists the rankings that fit, and each landing's measurements" {
   var state = App.new(1, 1)
   screen = press(edit state, "\r\t")
