@@ -169,6 +169,15 @@ pub fn App.ask_for_idea(edit self) {
     @yard == old @yard
   }
 
+  // While experiments are left, the player gets an idea unless no reserve yard could teach them
+  // anything.
+  claim if @case.stage is :experiments
+      and @case.notebook.landings.size < [3, 5, 7][@case.depth - 1] {
+    @notice is some(:suggested(_))
+      or (@notice is some(:nothing_to_suggest)
+        and suggestion.agree_on_reserve(@case.notebook.fitting))
+  }
+
   // Ideas are free.
   claim @case == old @case
 

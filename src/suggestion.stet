@@ -46,6 +46,10 @@ pub spec fn disagree_on(fitting: [Ranking], scene: Yard) -> Bool {
   }
 }
 
+pub spec fn agree_on_reserve(fitting: [Ranking]) -> Bool {
+  every scene in reserve { not disagree_on(fitting, scene) }
+}
+
 // Whichever of these rankings is the true one, no more than `most_left` would greet as it does.
 pub spec fn keeps_promise(fitting: [Ranking], idea: Suggestion) -> Bool {
   every truth in fitting {
@@ -96,9 +100,7 @@ pub fn suggest(edit rng: Rng, fitting: [Ranking]) -> Suggestion? {
     disagree_on(fitting, idea.scene) and keeps_promise(fitting, idea)
   }
 
-  claim if result is none {
-    every scene in reserve { not disagree_on(fitting, scene) }
-  }
+  claim if result is none { agree_on_reserve(fitting) }
 
   best_of(fitting, drafts(edit rng, fresh_draft_count)) else best_of(fitting, reserve)
 }
