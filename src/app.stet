@@ -127,7 +127,7 @@ pub fn App.invite_landing(edit self) {
 }
 
 pub fn App.fly_on(edit self) {
-  frame = @flight else return
+  frame = @flight else panic("the saucer is flying")
   if frame + 1 < flight_frames { @flight = frame + 1 } else { @touch_down() }
 }
 

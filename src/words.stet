@@ -84,7 +84,7 @@ pub fn refusal(reason: Refusal) -> Text {
 }
 
 fn kinds_at(scene: Yard, spots: [Spot]) -> List<Kind> {
-  spots.filter_map(spot => scene.squares[spot].creature()?.kind)
+  spots.map(spot => scene.squares[spot].creature()?.kind else panic("only creatures are named"))
 }
 
 // Names the creatures on these spots, as in "the farmer, the cows and a hen".
