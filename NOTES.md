@@ -6,6 +6,15 @@
   farmer has to be greeted alone.
 - **How many are "a few" experiments?** Here it's 3, 5 or 7, for a case whose ranking may have up to
   one, two or three tests.
+- **May the final collection hint at the ranking?** Here it's chosen to suit the ranking, so it
+  does. The plainest hint is for "lightest" alone, whose rivals are always cows or pigs, and in
+  about 3 of 4 such cases are the same three pigs with three sacks. It's shown only after the
+  experiments. More varied collections would blur the hint, but no one collection can be won
+  under every ranking.
+- **Must luck always be likelier to lose the final task than to win it?** Here that's judged from
+  80 random yards, so an easier task slips through about once in 100,000 cases of up to two tests.
+  Luck wins `--tests 2 --seed 110013` about 6 times in 10. A stricter bar would make that rarer,
+  and the three pigs commoner.
 
 ## Rules that must always hold
 1. The aliens greet whoever their ranking puts first, and somebody is always greeted.

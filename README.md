@@ -49,15 +49,18 @@ The proofs stop at the game's state. None of them is about the keys, or what's d
   each, is tested in full.
 - **Ideas.** Rankings that still fit disagree about any idea that's set out, so landing on it rules
   out at least one, and leaves no more than the idea says. There's an idea whenever the fitting
-  rankings disagree about one of 400 reserve yards. That those tell every two rankings apart is
-  tested in full. That an idea has the two creatures that a landing needs is only tested.
+  rankings disagree about one of 400 reserve yards, and an experiment is left. That those yards
+  tell every two rankings apart is tested in full. It's only tested that an idea has the two
+  creatures that a landing needs, that its "at most" is no higher than it has to be, and that it
+  counts the ways to disagree rightly.
 - **Experiments.** A case allows 3, 5 or 7. While any are left, a yard is accepted just when it's
   new and has at least two creatures.
 - **The verdict.** The final landing is accepted just when the yard has the same count of each piece
   as the collection, and it wins just when the aliens greet the farmer alone. Nothing else closes a
   case, and nothing reopens one. Counting the pieces and creatures in a yard is only tested.
-- **The secret.** A case gives out its ranking only once it's won or lost. Until then, a greeting
-  that's handed to the yard's screen is always one from the notebook.
+- **The secret.** A case gives its answer when asked only once it's won or lost. Until then, a
+  greeting that's handed to the yard's screen is always one from the notebook. That the ranking
+  doesn't get out some other way is only tested.
 
 ## What's checked at run time
 A task is made from one of its own solutions, which is checked against the ranking as each case
@@ -67,10 +70,13 @@ begins. It's proved that this solution is then accepted and wins. A test shows t
 ## What's only tested
 - The keys and the screens. Tests read the yard, the beam, the notebook, the collection and the
   reveal back from the screen, and compare them with a plain model of the rules.
-- That no screen gives the secret away. Two cases with different secrets are played with the same
-  keys, and have to look the same until the final landing is over.
+- That no screen gives the secret away, apart from what the final collection hints at. Two cases
+  with different secrets and the same collection are played with the same keys, and have to look
+  the same until the final landing is over.
+- That the reveal comes straight after the final flight, whichever key hurries it.
 - That each test's title says whom it picks, and that the secret is drawn evenly.
-- That a task can be lost, and that luck loses it more often than it wins.
+- That a task can be lost, and that luck seldom wins one. The game judges a task from 80 random
+  yards, so on rare occasions it gives one that luck wins more often than not.
 
 ## Where things are
 | In src/ | What it has |
