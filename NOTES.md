@@ -1,20 +1,9 @@
 # Notes
 
 ## Open questions
-- **Who is greeted when the tests leave a tie?** The spec doesn't say. Here, all of the tied
-  creatures are greeted together, so no hidden fourth test breaks the tie. In the final task the
-  farmer has to be greeted alone.
-- **How many are "a few" experiments?** Here it's 3, 5 or 7, for a case whose ranking may have up to
-  one, two or three tests.
-- **May the final collection hint at the ranking?** Here it's chosen to suit the ranking, so it
-  does. The plainest hint is for "lightest" alone, whose rivals are always cows or pigs, and in
-  about 3 of 4 such cases are the same three pigs with three sacks. It's shown only after the
-  experiments. More varied collections would blur the hint, but no one collection can be won
-  under every ranking.
-- **Must luck always be likelier to lose the final task than to win it?** Here that's judged from
-  80 random yards, so an easier task slips through about once in 100,000 cases of up to two tests.
-  Luck wins `--tests 2 --seed 110013` about 6 times in 10. A stricter bar would make that rarer,
-  and the three pigs commoner.
+- **What if a save turns up in a game that started without one?** That can happen if the folder
+  couldn't be reached at first, and then comes back with a season in it. Here the game never
+  replaces a save that it hasn't read, so the season that's being played stays unsaved.
 
 ## Rules that must always hold
 1. The aliens greet whoever their ranking puts first, and somebody is always greeted.
@@ -25,8 +14,15 @@
 5. A suggested experiment is never a waste: rankings that still fit disagree about it.
 6. I win only by setting out the whole collection and having the farmer greeted alone.
 7. The rule is revealed when the final landing is over, and not before.
+8. While saving works, stopping the game never takes anything back. Every greeting, idea, collection
+   and verdict that I've been shown still counts when I return.
+9. Every finished case is scored exactly once, by the rules for points, and the total is their sum.
+10. No score or total tells me anything about the ranking before its reveal.
 
 ## Other rules that a player would notice
+- Creatures that the tests leave tied are greeted together, and the farmer has to win alone.
+- A case allows 3, 5 or 7 experiments, if its ranking may have up to one, two or three tests.
+- The final collection may hint at the ranking, and luck may occasionally be favored in a task.
 - The player is told how many tests a case's ranking may have. The secret is drawn evenly from all
   rankings of up to that many, and no ranking tests a measure twice.
 - The notebook's count goes by the landings alone, and takes no hint from the final collection.
@@ -36,7 +32,8 @@
   sack has to be on a creature. A new piece pushes out whatever it can't share a square with.
 - An experiment may use any number of each piece. One with fewer than two creatures, or with the
   same yard as an earlier one, is refused and isn't used up.
-- Ideas are free, but landing on one uses an experiment.
+- An idea is paid for when `i` sets it out. Further ideas before the next landing cost nothing more,
+  and nor does an `i` that gives none. Landing on an idea uses an experiment.
 - Going on to the final task gives up any experiments that are left, so the game asks first. The
   collection is shown only then, and there's one landing for it.
 - The final task can be lost as well as won. Its collection has one farmer and at least two rivals.
@@ -44,4 +41,15 @@
 - A key that's pressed while the saucer is flying lands it at once, and then acts as usual, except
   that Enter only lands it. In the final flight every key only lands it, even `q`, so that the
   verdict and the rule are seen. Ctrl-C and Ctrl-Z work at any time.
-- `q` asks first if an open case has any landings.
+- A season is five cases. A case joins the total at its reveal, and a season counts toward the best
+  total at its fifth reveal.
+- A win is sure if every ranking that fitted just before the final landing would greet the farmer
+  alone in that yard. It scores 20 for each test allowed, plus 5 for each unused experiment, less 5
+  for each idea paid for. Any other win is lucky and scores 5, and a loss scores 0.
+- With `--tests` or `--seed` the season is practice, which has no best total and never reads or
+  writes the save.
+- A landing counts when the saucer touches down. A kill during the flight leaves it untried.
+- The game doesn't start if its save is unreadable or damaged, or another copy is using it.
+- After a save fails, play goes on, and the game tries again every two seconds and at each change.
+- `q` saves the yard too, and doesn't ask if that works. If it fails, or in practice, `q` asks first
+  if an unfinished season has any landing.
