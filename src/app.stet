@@ -178,12 +178,20 @@ pub fn App.ask_for_idea(edit self) {
         and suggestion.agree_on_reserve(@case.notebook.fitting))
   }
 
-  // Ideas are free.
-  claim @case == old @case
+  // An idea that's set out is paid for, unless one has been since the last landing. That's all that
+  // changes in the case, and asking in vain costs nothing.
+  claim @case.notebook == old @case.notebook and @case.stage == old @case.stage
+  claim if @notice is some(:suggested(_))
+      and not (old @case.paid_ideas).has(@case.notebook.landings.size) {
+    @case.paid_ideas == old @case.paid_ideas + [@case.notebook.landings.size]
+  } else {
+    @case == old @case
+  }
 
   if @case.experiments_left() == 0 {
     @notice = :refused(:no_experiments_left)
   } else if suggestion.suggest(edit @rng, @case.notebook.fitting) is some(idea) {
+    @case.pay_for_idea()
     @lifted = none
     @yard = idea.scene
     @notice = :suggested(idea)

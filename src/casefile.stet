@@ -3,6 +3,7 @@
 import random { Rng }
 import ./notebook { Landing, Notebook }
 import ./ranking { Depth, Ranking }
+import ./scoring { Effort }
 import ./suggestion
 import ./task
 import ./yard { Piece, Yard }
@@ -16,6 +17,8 @@ pub type Case {
   pub readonly depth: Depth,
   pub readonly notebook: Notebook,
   pub readonly stage: Stage,
+  // For each idea that was paid for, how many landings there had been by then.
+  pub readonly paid_ideas: List<Size> = [],
 }
   // The aliens use one ranking throughout, and the task doesn't change either.
   claim every method { @secret == old @secret and @solution == old @solution }
@@ -51,6 +54,16 @@ pub type Case {
       else => self == old self
     }
   }
+  // No idea is refunded. One is charged only before an experiment, and at most once for each.
+  claim every method {
+    @paid_ideas == old @paid_ideas
+      or (@stage is :experiments and @paid_ideas == old @paid_ideas + [@notebook.landings.size])
+  }
+  claim every at in 0..@paid_ideas.size {
+    at <= @paid_ideas[at] <= @notebook.landings.size
+      and @paid_ideas[at] < [3, 5, 7][@depth - 1]
+      and every earlier in 0..at { @paid_ideas[earlier] < @paid_ideas[at] }
+  }
 
 spec fn has_same_pieces(one: Yard, other: Yard) -> Bool {
   every piece: Piece { one.count(piece) == other.count(piece) }
@@ -72,6 +85,7 @@ fn draw_secret(edit rng: Rng, candidates: [Ranking]) -> Ranking {
 pub fn Case.new(edit rng: Rng, depth: Depth) -> Case {
   claim result.depth == depth and result.notebook.candidates == ranking.all_rankings(depth)
   claim result.notebook.landings.is_empty() and result.stage is :experiments
+  claim result.paid_ideas.is_empty()
 
   blank = Notebook.new(depth)
   secret = draw_secret(edit rng, blank.candidates)
@@ -90,6 +104,38 @@ pub fn Case.max_experiments(self) -> Size { 1 + 2 * @depth }
 
 pub fn Case.experiments_left(self) -> Int {
   if @stage is :experiments { @max_experiments() - @notebook.landings.size } else { 0 }
+}
+
+// The final landing isn't an experiment.
+pub fn Case.experiments_used(self) -> Size {
+  @notebook.landings.size - if @is_closed() { 1 } else { 0 }
+}
+
+pub fn Case.effort(self) -> Effort {
+  // This goes by what the player has done, and by nothing about the ranking.
+  claim result.tests == @depth and result.ideas == @paid_ideas.size
+  claim result.unused_experiments
+    == [3, 5, 7][@depth - 1] - @notebook.landings.size + if @stage is :won | :lost { 1 } else { 0 }
+
+  Effort {
+    tests: @depth,
+    unused_experiments: @max_experiments() - @experiments_used(),
+    ideas: @paid_ideas.size,
+  }
+}
+
+// One payment covers every idea until the next landing.
+pub fn Case.pay_for_idea(edit self) {
+  require @experiments_left() > 0
+  claim @notebook == old @notebook and @stage == old @stage
+  claim @paid_ideas
+    == if (old @paid_ideas).has(@notebook.landings.size) {
+      old @paid_ideas
+    } else {
+      old @paid_ideas + [@notebook.landings.size]
+    }
+
+  if not @paid_ideas.has(@notebook.landings.size) { @paid_ideas.push(@notebook.landings.size) }
 }
 
 // Returns how many of this piece the final task's collection has.
@@ -136,6 +182,7 @@ pub fn Case.refusal(self, scene: Yard) -> Refusal? {
 pub fn Case.land(edit self, scene: Yard) {
   claim fails == ((old self).refusal(scene) is not none)
   claim if fails { self == old self }
+  claim @paid_ideas == old @paid_ideas
   claim if succeeds {
     @notebook.landings
       == old @notebook.landings + [Landing { scene, greeted: ranking.greet(@secret, scene) }]

@@ -46,6 +46,9 @@ pub fn beamed(screen: Str) -> List<Spot> {
   List.filled_by(24, spot => Spot(spot)).filter(spot => drawn[spot].contains("»"))
 }
 
+// The points that are written on the yard's bottom border.
+pub fn standing(screen: Str) -> Text { region(screen, 1, 17, 48, 1)[0].replace("─", "").trim() }
+
 // The inside of the small notebook beside the yard.
 pub fn notebook_panel(screen: Str) -> List<Text> { region(screen, 51, 1, 28, 10) }
 

@@ -71,8 +71,15 @@ fn yard_panel(state: App) {
           art.draw_cursor(edit frame, state.cursor, state.lifted is not none)
         }
       })
+
+      // No row is free, so this goes on the panel's bottom border.
+      if not state.case.is_closed() { ui.overlay(:below, () => standing(state)) }
     },
   )
+}
+
+fn standing(state: App) {
+  ui.label(" A sure win is worth {state.case.effort().sure_points()} ", style: Style { bold: true })
 }
 
 // Shows how many rankings fit, and how many of those begin with each test.
