@@ -3,7 +3,7 @@
 import random { Rng }
 import ./notebook { Landing, Notebook }
 import ./ranking { Depth, Ranking }
-import ./scoring { Effort }
+import ./scoring { Effort, Odds, Score }
 import ./suggestion
 import ./task
 import ./yard { Piece, Yard }
@@ -19,6 +19,7 @@ pub type Case {
   pub readonly stage: Stage,
   // For each idea that was paid for, how many landings there had been by then.
   pub readonly paid_ideas: List<Size> = [],
+  odds: Odds? = none,
 }
   // The aliens use one ranking throughout, and the task doesn't change either.
   claim every method { @secret == old @secret and @solution == old @solution }
@@ -44,6 +45,14 @@ pub type Case {
     @notebook.landings.last() is some(final)
       and has_same_pieces(final.scene, @solution)
       and (@stage is :won) == greets_farmer_alone(final)
+  }
+  // Its odds go by that yard, and by the rankings that fit all of the earlier landings.
+  claim (@odds is not none) == (@stage is :won | :lost)
+  claim if @odds is some(odds) {
+    @notebook.landings.last() is some(final)
+      and odds.fitting == fitted_before_final(@notebook).size
+      and odds.winning
+        == fitted_before_final(@notebook).count(one => task.farmer_wins(one, final.scene))
   }
   // A case only goes forward. It takes one more landing to close it, and then nothing changes.
   claim every method {
@@ -73,6 +82,11 @@ spec fn greets_farmer_alone(landing: Landing) -> Bool {
   landing.greeted is [spot]
     and landing.scene.squares[spot] is :open(_, some(creature))
     and creature.kind is :farmer
+}
+
+spec fn fitted_before_final(book: Notebook) -> [Ranking] {
+  experiments = book.landings[..max(book.landings.size - 1, 0)]
+  book.candidates.filter(candidate => notebook.fits_all(candidate, experiments))
 }
 
 // Each candidate is as likely as any other.
@@ -212,10 +226,13 @@ pub fn Case.land(edit self, scene: Yard) {
 
   if @refusal(scene) is some(reason) { fail reason }
   greeted = ranking.greet(@secret, scene)
-  @notebook.record(Landing { scene, greeted })
   if @stage is :final_task {
+    // This has to come before the notebook crosses anything out.
+    @odds = Odds.of(@notebook.fitting, scene)
     @stage = if task.is_farmer_alone(scene, greeted) { :won } else { :lost }
   }
+
+  @notebook.record(Landing { scene, greeted })
 }
 
 // Gives up any experiments that are left.
@@ -232,4 +249,16 @@ pub fn Case.answer(self) -> Answer? {
   claim if result is some(answer) { answer.secret == @secret and answer.solution == @solution }
 
   if @is_closed() { Answer { secret: @secret, solution: @solution } } else { none }
+}
+
+pub fn Case.score(self) -> Score? {
+  claim (result is not none) == (@stage is :won | :lost)
+
+  Score {
+    rule: @secret,
+    is_won: @stage is :won,
+    odds: try @odds,
+    experiments: @experiments_used(),
+    effort: @effort(),
+  }
 }

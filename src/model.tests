@@ -68,6 +68,12 @@ fn remaining(tests: [Test], creatures: [Measured]) -> List<Spot> {
 
 pub fn greeting(tests: [Test], scene: Yard) -> List<Spot> { remaining(tests, measure_all(scene)) }
 
+pub fn farmer_wins(tests: [Test], scene: Yard) -> Bool {
+  greeting(tests, scene) is [spot]
+    and scene.squares[spot] is :open(_, some(creature))
+    and creature.kind is :farmer
+}
+
 // Sorts rankings into groups, by whom they would greet in this yard.
 pub fn by_greeting(
   rankings: [ranking.Ranking],

@@ -2,6 +2,7 @@
 import ./casefile { Case, Refusal }
 import ./notebook { Landing, Notebook }
 import ./ranking { Depth, Ranking, Test }
+import ./scoring { Effort, Odds }
 import ./survey { Measure, Profile }
 import ./yard { Kind, Prop, Spot, Yard }
 
@@ -58,6 +59,25 @@ pub table briefing(depth: Depth) -> Str {
 pub fn tally(book: Notebook) -> Text {
   verb = if book.fitting.size == 1 { "fits" } else { "fit" }
   "{book.fitting.size.with_commas()} of {book.candidates.size.with_commas()} rankings {verb}"
+}
+
+pub fn odds(counts: Odds) -> Text {
+  "{counts.winning.with_commas()} of {counts.fitting.with_noun("ranking", "rankings")}"
+}
+
+// Says how a sure win's points add up.
+pub fn sure_sum(effort: Effort) -> Text {
+  tests = effort.tests.with_noun("test", "tests")
+  unused = effort.unused_experiments.with_noun("unused experiment", "unused experiments")
+  ideas = effort.ideas.with_noun("idea", "ideas")
+  for_tests = scoring.per_test * effort.tests
+  for_unused = scoring.per_unused_experiment * effort.unused_experiments
+  if effort.ideas == 0 {
+    return "{tests} and {unused} score {for_tests} + {for_unused} = {effort.sure_points()} points."
+  }
+
+  sum = "{for_tests} + {for_unused} - {scoring.per_idea * effort.ideas}"
+  "{tests}, {unused} and {ideas} score {sum} = {effort.sure_points()} points."
 }
 
 pub fn next_step(case: Case) -> Str {

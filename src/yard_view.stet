@@ -5,6 +5,7 @@ import ./app { App, Notice }
 import ./art
 import ./notebook { Notebook }
 import ./ranking { Preference, Ranking, Test }
+import ./scoring { Score }
 import ./survey { Measure }
 import ./words
 import ./yard { Piece, Prop, Yard }
@@ -42,7 +43,7 @@ pub fn show(state: App) {
     })
   })
 
-  if state.case.is_closed() { verdict(state) } else { palette(state) }
+  if state.case.score() is some(score) { verdict(score) } else { palette(state) }
   ui.column(height: :fixed(3), () => message(state))
 }
 
@@ -110,14 +111,20 @@ fn rule_panel(secret: Ranking, scene: Yard) {
   })
 }
 
-fn verdict(state: App) {
-  if state.case.stage is :won {
-    ui.label("You win! The farmer is in charge.", style: art.alien)
+fn verdict(score: Score) {
+  outcome = score.outcome()
+  odds = words.odds(score.odds)
+  if score.is_won {
+    ui.label("You win! The farmer is in charge. A {outcome.title}, under {odds}.", style: art.alien)
   } else {
     ui.label("You lose this case, though it could have been done.", style: warning)
   }
 
-  ui.label("")
+  ui.label(match outcome {
+    :sure_win => words.sure_sum(score.effort)
+    :lucky_win => "A lucky win scores {score.points()} points."
+    :loss => "Your yard would have won under {odds}. A loss scores {score.points()} points."
+  })
 }
 
 // Shows what the aliens would measure about the creature under the cursor.

@@ -128,7 +128,8 @@ test "the final task shows its collection, and counts it down as it's set out" (
   }
 
   expect screen.below_yard(shown) == still_to_set_out(solution, solution)
-  expect screen.below_yard(press(edit state, "\r")) == "You win! The farmer is in charge."
+  expect screen.below_yard(press(edit state, "\r"))
+    .starts_with("You win! The farmer is in charge. ")
 }
 
 fn still_to_set_out(collection: Yard, scene: Yard) -> Text {
