@@ -3,6 +3,7 @@ import random { Rng }
 import ./casefile { Case, Refusal }
 import ./notebook { Landing }
 import ./ranking { Depth }
+import ./season { Season }
 import ./suggestion { Suggestion }
 import ./yard { Direction, Piece, Spot, Yard }
 
@@ -25,7 +26,7 @@ pub type FlightFrame = Int where 0 <= it < flight_frames
 pub data App {
   rng: Rng,
   case: Case,
-  case_number: Size = 1,
+  season: Season,
   screen: Screen = :farmyard,
   yard: Yard = opening_scene,
   cursor: Spot = 0,
@@ -37,6 +38,8 @@ pub data App {
   question: Question? = none,
   // After a lost case, the player can look at a solution in place of their own yard.
   shows_solution: Bool = false,
+  // After the last reveal, the season's report takes the place of the yard.
+  shows_report: Bool = false,
 }
 
 // A case starts with something in the yard, so that the first landing is one key away.
@@ -55,14 +58,23 @@ const opening_scene = Yard.of([
 pub fn App.new(seed: Int, depth: Depth) -> App {
   var rng = random.new(seed)
   case = Case.new(edit rng, depth)
-  App { rng, case }
+  App { rng, case, season: Season.new(depth) }
 }
 
-// A win brings aliens with longer rankings, up to three tests.
+pub fn App.case_number(self) -> Size {
+  @season.scores.size + if @case.is_closed() { 0 } else { 1 }
+}
+
+// After a season's last case, this starts a new season.
 pub fn App.next_case(edit self) {
-  depth = if @case.stage is :won { min(@case.depth + 1, 3) } else { @case.depth }
-  case = Case.new(edit @rng, depth)
-  self = App { rng: @rng, case, case_number: @case_number + 1 }
+  if @season.is_finished() { @season.start_again() }
+  case = Case.new(edit @rng, @season.next_depth())
+  self = App { rng: @rng, case, season: @season }
+}
+
+pub fn App.has_work_to_lose(self) -> Bool {
+  has_landing = not @season.scores.is_empty() or not @case.notebook.landings.is_empty()
+  has_landing and not @season.is_finished()
 }
 
 // Returns the yard to draw, in which a lifted square is already at the cursor.
@@ -134,6 +146,7 @@ pub fn App.fly_on(edit self) {
 pub fn App.touch_down(edit self) {
   @flight = none
   @case.land(@yard) catch reason { panic("the yard changed during the flight: {reason}") }
+  if @case.score() is some(score) { @season.record(score) }
 }
 
 // Returns who is greeted in the yard as it's now shown, if the player has seen that or been told

@@ -55,7 +55,7 @@ test "whatever the keys, one ranking decides every landing, and the screen is tr
     before = state
     send_any_key(edit rng, edit session)
     shown = render(edit session, edit state)
-    if state.case_number != before.case_number {
+    if state.case_number() != before.case_number() {
       expect before.case.is_closed()
       answer = peek_at_answer(state.case)
     } else if before.flight is none {

@@ -43,6 +43,7 @@ test "an i that gives no idea costs nothing" {
 // Plays `--tests 1 --seed 14` to its reveal. The farmer has the stool and the hat.
 fn play_seed_14(farmer: Spot, pig: Spot, sack: Spot) -> App {
   var state = App.new(14, 1)
+  expect screen.standing(press(edit state, "")) == "Total 0 · A sure win is worth 35"
   shown = press(edit state, "\r")
   expect shown.contains("They greeted the cows first.") and shown.contains("3 of 14 rankings fit")
   scene = Yard.of([
@@ -63,8 +64,10 @@ test "a win under every ranking that fitted is sure" {
   expect screen.below_yard(press(edit state, ""))
     == "You win! The farmer is in charge. A sure win, under 3 of 3 rankings. "
       + "1 test and 2 unused experiments score 20 + 10 = 30 points."
-  expect worth_after(edit state, "") is none
-  expect worth_after(edit state, "n") == 65
+  expect screen.standing(press(edit state, "")) == "Total 30"
+  shown = press(edit state, "n")
+  expect shown.contains("Case 2 of 5")
+    and screen.standing(shown) == "Total 30 · A sure win is worth 65"
 }
 
 test "any other win is lucky, and still raises the level" {

@@ -72,3 +72,8 @@ pub fn below_yard(screen: Str) -> Text { region(screen, 0, 18, 80, 2).join(" ").
 
 // The three lines of prose at the bottom.
 pub fn message(screen: Str) -> List<Text> { region(screen, 0, 20, 80, 3) }
+
+// The lines of the season's report, below its headings, without the blank ones.
+pub fn report(screen: Str) -> List<Text> {
+  region(screen, 1, 2, 78, 20).filter(line => not line.is_empty())
+}

@@ -4,6 +4,7 @@ import extra/tui { Style }
 import ./app { App, Question }
 import ./help_view
 import ./notebook_view
+import ./report_view
 import ./yard
 import ./yard_view { key_for }
 
@@ -46,6 +47,7 @@ pub fn show(edit state: App) {
 fn current_screen(edit state: App) {
   match state.screen {
     :help => help(edit state)
+    :farmyard if state.shows_report => report(edit state)
     :farmyard => farmyard(edit state)
     :notebook(page) => open_notebook(edit state, page)
   }
@@ -56,8 +58,7 @@ fn current_screen(edit state: App) {
 
 fn quit_key(edit state: App) {
   if ui.is_pressed(:char('q'), help: "quit") {
-    has_work_to_lose = not state.case.is_closed() and not state.case.notebook.landings.is_empty()
-    if has_work_to_lose { state.question = :quit } else { ui.quit() }
+    if state.has_work_to_lose() { state.question = :quit } else { ui.quit() }
   }
 }
 
@@ -101,11 +102,17 @@ fn farmyard(edit state: App) {
   if ui.is_pressed(:char('?'), help: "help") { state.screen = :help }
 }
 
+fn report(edit state: App) {
+  report_view.show(state.season)
+  if ui.is_pressed(:char('n'), help: "new season") { state.next_case() }
+  if ui.is_pressed(:char('?'), help: "help") { state.screen = :help }
+}
+
 fn confirm(edit state: App, question: Question) {
   (title, warning_text) = match question {
     :skip_experiments =>
       ("Go on to the final task?", "You'll give up the experiments that are left.")
-    :quit => ("Quit?", "This case won't be saved.")
+    :quit => ("Quit?", "This season won't be saved.")
   }
 
   ui.dialog("confirm", title, gap: 1, () => {
@@ -138,7 +145,12 @@ fn arranging_keys(edit state: App) {
 }
 
 fn closing_keys(edit state: App) {
-  if ui.is_pressed(:char('n'), help: "next case") { state.next_case() }
+  if state.season.is_finished() {
+    if ui.is_pressed(:char('n'), help: "report") { state.shows_report = true }
+  } else if ui.is_pressed(:char('n'), help: "next case") {
+    state.next_case()
+  }
+
   label = if state.shows_solution { "see your yard" } else { "see a solution" }
   if state.case.stage is :lost and ui.is_pressed(:char('a'), help: label) {
     state.shows_solution = not state.shows_solution

@@ -90,7 +90,7 @@ test "a second Enter doesn't use up an experiment" {
 test "the final task can be won from the keyboard" (seed: Int, depth: Depth) {
   var state = App.new(seed, depth)
   solution = peek_at_answer(state.case).solution
-  expect press(edit state, "ty{keys_to_build(solution)}\r").contains("Case 1 · Solved")
+  expect press(edit state, "ty{keys_to_build(solution)}\r").contains("Case 1 of 5 · Solved")
 }
 
 test "t asks first, unless the experiments are used up" {
@@ -116,12 +116,12 @@ test "q asks first if there are landings to lose" {
   expect session.has_quit() == quits
 }
 
-test "q doesn't ask once the case is closed" {
+test "q asks once a case is closed too, since the season isn't over" {
   var state = App.new(1, 1), session = ui.Session.new((80, 24))
   _ = press(edit state, "ty{keys_to_build(peek_at_answer(state.case).solution)}\r")
-  session.send_keys("q")
-  _ = render(edit session, edit state)
-  expect session.has_quit()
+  session.send_keys(each("q", "nq"))
+  expect render(edit session, edit state).contains("This season won't be saved.")
+  expect not session.has_quit()
 }
 
 test "q during the final flight doesn't quit before the verdict and the rule are shown" {
@@ -154,7 +154,7 @@ test "a lost case shows a solution, and the next is no harder" {
   expect press(edit state, "ty{keys_to_build(losing_yard(answer))}\r").contains("You lose")
   screen = press(edit state, "a")
   expect screen.contains("One solution") and screen.contains("They greeted the farmer first.")
-  expect press(edit state, "n").contains("Case 2 · 5 experiments left")
+  expect press(edit state, "n").contains("Case 2 of 5 · 5 experiments left")
 }
 
 test "a case about the lightest creature can be lost" {

@@ -6,6 +6,7 @@ import ./art
 import ./notebook { Notebook }
 import ./ranking { Preference, Ranking, Test }
 import ./scoring { Score }
+import ./season
 import ./survey { Measure }
 import ./words
 import ./yard { Piece, Prop, Yard }
@@ -56,7 +57,7 @@ fn yard_panel(state: App) {
   }
 
   ui.panel(
-    "Case {state.case_number} · {title}",
+    "Case {state.case_number()} of {season.case_count} · {title}",
     width: :fixed(art.width + 2),
     height: :fixed(art.height + 2),
     () => {
@@ -74,13 +75,18 @@ fn yard_panel(state: App) {
       })
 
       // No row is free, so this goes on the panel's bottom border.
-      if not state.case.is_closed() { ui.overlay(:below, () => standing(state)) }
+      ui.overlay(:below, () => standing(state))
     },
   )
 }
 
 fn standing(state: App) {
-  ui.label(" A sure win is worth {state.case.effort().sure_points()} ", style: Style { bold: true })
+  var line = " Total {state.season.total()} "
+  if not state.case.is_closed() {
+    line.add("· A sure win is worth {state.case.effort().sure_points()} ")
+  }
+
+  ui.label(line, style: Style { bold: true })
 }
 
 // Shows how many rankings fit, and how many of those begin with each test.
