@@ -3,6 +3,7 @@ import extra/term_ui as ui
 import extra/tui { Run, Style }
 import ./art
 import ./ranking { Test }
+import ./scoring
 import ./survey { Measure }
 import ./words
 
@@ -11,6 +12,11 @@ const story =
     + "ranking of up to three tests. Later tests only break ties, and any who are still tied are "
     + "greeted together. Experiment to find the ranking, and then set out a given collection so that "
     + "the farmer alone is greeted."
+
+const points = "A win is sure if every ranking that fits would greet the farmer alone, and scores "
+  + "{scoring.per_test} per test allowed, +{scoring.per_unused_experiment} per unused experiment, "
+  + "-{scoring.per_idea} per idea paid for. Any other win is lucky, and scores "
+  + "{scoring.lucky_points}. A loss scores 0."
 
 table remark(measure: Measure) -> Str {
   :legs      => "a stool's 3 legs count too"
@@ -24,14 +30,14 @@ table remark(measure: Measure) -> Str {
 
 const keys = [
   [("arrows", "choose a square"), ("enter", "invite a landing")],
-  [("f c 1…", "add or remove a piece"), ("i", "set out the notebook's idea")],
+  [("f c 1…", "add or remove a piece"), ("i", "an idea (pay once per landing)")],
   [("space", "pick up, and put down"), ("tab", "open the notebook")],
   [("x X", "clear the square, or yard"), ("t", "go on to the final task")],
 ]
 
 pub fn show() {
-  ui.panel("", height: :fill, gap: 1, padding: (1, 0), () => {
-    ui.label("^(OO)^   THEY GREETED THE COWS FIRST   <=o=•=o=>", style: art.alien, align: :center)
+  title = "^(OO)^   THEY GREETED THE COWS FIRST   <=o=•=o=>"
+  ui.panel(title, height: :fill, gap: 1, padding: (1, 0), border_style: art.alien, () => {
     ui.text(story)
     ui.column(() => {
       for measure in Measure.all {
@@ -44,6 +50,7 @@ pub fn show() {
       }
     })
 
+    ui.text(points)
     ui.column(() => {
       for pair in keys {
         ui.styled_text(pair.flat_map(((key, action)) => [

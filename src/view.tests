@@ -270,6 +270,15 @@ test "the help names every test, and leaves the yard as it was" {
   expect press(edit state, "c\r") == before
 }
 
+test "the help explains the scoring, and nothing on it is cut off" {
+  var state = App.new(1, 1)
+  prose = press(edit state, "?").replace("│", "").words().list().join(" ")
+  expect prose.contains("sure if every ranking that fits would greet the farmer alone")
+  expect prose.contains("20 per test allowed, +5 per unused experiment, -5 per idea paid for.")
+  expect prose.contains("Any other win is lucky, and scores 5. A loss scores 0.")
+  expect prose.contains("(pay once per landing)") and prose.count("…") == prose.count("f c 1…")
+}
+
 test "the help and the inspector give each prop's real effect" {
   var state = with_empty_yard()
   help_page = press(edit state, "?")
