@@ -20,6 +20,9 @@ pub type Question = skip_experiments | quit
 
 pub type Screen = help | farmyard | notebook(page: Size)
 
+// Whether the season would outlast this sitting. Practice never does.
+pub type Saving = practice | unsaved
+
 pub const flight_frames = 30
 pub type FlightFrame = Int where 0 <= it < flight_frames
 
@@ -27,6 +30,7 @@ pub data App {
   rng: Rng,
   case: Case,
   season: Season,
+  saving: Saving = :practice,
   screen: Screen = :farmyard,
   yard: Yard = opening_scene,
   cursor: Spot = 0,
@@ -69,7 +73,7 @@ pub fn App.case_number(self) -> Size {
 pub fn App.next_case(edit self) {
   if @season.is_finished() { @season.start_again() }
   case = Case.new(edit @rng, @season.next_depth())
-  self = App { rng: @rng, case, season: @season }
+  self = App { rng: @rng, case, season: @season, saving: @saving }
 }
 
 pub fn App.has_work_to_lose(self) -> Bool {

@@ -12,8 +12,8 @@ import ./view
 
 // Arrange a farmyard to find out how visiting aliens decide who is in charge.
 data Options {
-  tests: Depth = 1,  // start with rankings of up to this many tests
-  seed: Int?,        // start with the same case each time
+  tests: Depth?,  // practice, starting each season with rankings of up to this many tests
+  seed: Int?,     // practice, starting with the same case each time
 }
 
 Options is cli.Cli {}
@@ -38,7 +38,8 @@ fn run_on_screen(edit app: App) -> ui.Ending {
 fn main() -> u8 {
   options = cli.read<Options>("cows") catch e { return cli.report(e) }
   seed = options.seed else Random.below(1 << 62)
-  var app = App { ..App.new(seed, options.tests), screen: :help }
+  var app = App { ..App.new(seed, options.tests else 1), screen: :help }
+  if options.tests is none and options.seed is none { app.saving = :unsaved }
   ending = run_on_screen(edit app) catch e {
     return io.report(1, "cows: can't use the terminal: {e}")
   }

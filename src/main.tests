@@ -37,6 +37,13 @@ test "each run has a new case, unless it's given a seed" {
   expect first_task(["--seed", "7"]) != first_task(["--seed", "8"])
 }
 
+test "either option makes the season practice" {
+  run_as_written()
+  expect first_task(["--tests", "1"]).contains("Practice")
+  expect first_task(["--seed", "7"]).contains("Practice")
+  expect not first_task([]).contains("Practice")
+}
+
 test "Ctrl-C isn't a success" {
   run_as_written()
   Stdin.after(1s, "\x03")

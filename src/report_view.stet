@@ -7,7 +7,7 @@ import ./words
 
 const strong = Style { bold: true }
 
-pub fn show(finished: Season) {
+pub fn show(finished: Season, shows_best: Bool) {
   ui.panel("The season's report", height: :fill, padding: (1, 0), () => {
     ui.label(table_line("", "result", "experiments", "ideas", "points"), style: Style { dim: true })
     for index, score in finished.scores {
@@ -25,7 +25,7 @@ pub fn show(finished: Season) {
     }
 
     ui.label(table_line("Total", "", "", "", "{finished.total()}"), style: strong)
-    if finished.best_total is some(best) {
+    if shows_best and finished.best_total is some(best) {
       ui.label(table_line("Best total", "", "", "", "{best}"), style: strong)
     }
   })

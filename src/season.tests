@@ -50,7 +50,7 @@ fn lose(edit state: App) {
 }
 
 test "a season's report has each case, the total, and the best total so far" {
-  var state = App.new(1, 1)
+  var state = App { ..App.new(1, 1), saving: :unsaved }
   rules = [
     play(edit state, 1, (edit game) => win_surely(edit game, experiments: 2, ideas: 0)),
     play(edit state, 2, lose),
@@ -92,13 +92,21 @@ fn lost_season(first_depth: Depth) -> App {
 }
 
 test "a better season takes the best total, and starts at the same level as the first" {
-  var state = lost_season(2)
+  var state = App { ..lost_season(2), saving: :unsaved }
   expect screen.report(press(edit state, "n"))[10..] == ["Total 0", "Best total 0"]
   _ = press(edit state, "n")
   _ = play(edit state, 2, (edit game) => win_surely(edit game, experiments: 1, ideas: 1))
   for _ in 0..4 { _ = play(edit state, 3, lose) }
   expect screen.report(press(edit state, ""))[10..] == ["Total 55", "Best total 55"]
   expect press(edit state, "n").contains("182 of 182 rankings fit")
+}
+
+test "practice says so on every screen, and has no best total" {
+  var state = lost_season(3)
+  for keys in ["", "\t", "\t?", "?n"] { expect press(edit state, keys).contains("Practice") }
+  expect screen.report(press(edit state, ""))[10..] == ["Total 0"]
+  shown = press(edit state, "n")
+  expect shown.contains("Practice") and shown.contains("1,862 of 1,862 rankings fit")
 }
 
 test "the report stays until n, and the help leads back to it" {

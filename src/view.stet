@@ -1,7 +1,7 @@
 // Which screen is shown, and what each key does.
 import extra/term_ui as ui
 import extra/tui { Style }
-import ./app { App, Question }
+import ./app { App, Question, Saving }
 import ./help_view
 import ./notebook_view
 import ./report_view
@@ -52,8 +52,18 @@ fn current_screen(edit state: App) {
     :notebook(page) => open_notebook(edit state, page)
   }
 
+  saving_tag(state.saving)
   quit_key(edit state)
   ui.key_help()
+}
+
+fn saving_tag(saving: Saving) {
+  (text, style) = match saving {
+    :practice => (" Practice ", Style { reverse: true })
+    :unsaved => (" Season not saved ", Style { color: :yellow, reverse: true })
+  }
+
+  ui.overlay(:top_right, () => ui.label(text, style: style))
 }
 
 fn quit_key(edit state: App) {
@@ -103,7 +113,7 @@ fn farmyard(edit state: App) {
 }
 
 fn report(edit state: App) {
-  report_view.show(state.season)
+  report_view.show(state.season, shows_best: state.saving is not :practice)
   if ui.is_pressed(:char('n'), help: "new season") { state.next_case() }
   if ui.is_pressed(:char('?'), help: "help") { state.screen = :help }
 }
