@@ -1,7 +1,7 @@
 // These tests press any key, or keys at random, and hold the whole game to its rules after each.
 import extra/term_ui as ui
 import ./model
-import ./player { keys_to_build, peek_at_answer, press, render }
+import ./player { keys_to_build, peek_at_answer, press, render, send_any_key }
 import ./screen
 
 // Random keys would seldom set out a whole collection, so some runs start with that done.
@@ -17,14 +17,6 @@ fn start_at(start: Start, seed: Int, depth: Depth) -> App {
   })
 
   state
-}
-
-// Sends one of the keys that the screen listens for, other than q. Enter gets more than its share.
-fn send_any_key(edit rng: Rng, edit session: ui.Session) {
-  events = session.active_events().filter(event => event != :key(:char('q'), :plain))
-  session.send_event(
-    if rng.chance(0.15) { :key(:enter, :plain) } else { events[rng.below(events.size)] }
-  )
 }
 
 fn expect_true_screen(shown: Str, state: App, answer: casefile.Answer) {

@@ -1,5 +1,6 @@
 // One case, from the first experiment to the verdict. This is the only module that holds the secret
-// ranking, and it gives it out only when the case is closed.
+// ranking, and it gives it out only when the case is closed, or in bytes to be saved.
+import bytes { Bytes }
 import random { Rng }
 import ./notebook { Landing, Notebook }
 import ./ranking { Depth, Ranking }
@@ -261,4 +262,51 @@ pub fn Case.score(self) -> Score? {
     experiments: @experiments_used(),
     effort: @effort(),
   }
+}
+
+// A case as it's saved, without the thousands of rankings that can be worked out again.
+pub type History {
+  secret: Ranking,
+  solution: Yard,
+  depth: Depth,
+  landings: List<Landing>,
+  paid_ideas: List<Size>,
+  stage: Stage,
+}
+
+pub History is Bytes
+
+pub fn Case.history(self) -> History {
+  History {
+    secret: @secret,
+    solution: @solution,
+    depth: @depth,
+    landings: @notebook.landings,
+    paid_ideas: @paid_ideas,
+    stage: @stage,
+  }
+}
+
+// Plays the case again by the usual rules. Returns none if they couldn't have led to this history.
+pub fn History.replay(self) -> Case? {
+  blank = Notebook.new(@depth)
+  if not blank.candidates.has(@secret) or not task.farmer_wins(@secret, @solution) { return none }
+  var case = Case {
+    secret: @secret,
+    solution: @solution,
+    depth: @depth,
+    notebook: blank,
+    stage: :experiments,
+  }
+
+  experiments = @landings.size - if @stage is :won | :lost { 1 } else { 0 }
+  for index in 0..=@landings.size {
+    if @paid_ideas.has(index) and case.experiments_left() > 0 { case.pay_for_idea() }
+    if index == experiments and @stage is not :experiments { case.begin_final_task() }
+    if @landings.get(index) is some(landing) {
+      case.land(landing.scene) catch _ { return none }
+    }
+  }
+
+  if case.history() == self { case } else { none }
 }

@@ -128,3 +128,11 @@ pub fn land_on(edit state: App, scene: Yard) -> Text {
   state.yard = scene
   press(edit state, "\r")
 }
+
+// Sends one of the keys that the screen listens for, other than q. Enter gets more than its share.
+pub fn send_any_key(edit rng: Rng, edit session: ui.Session) {
+  events = session.active_events().filter(event => event != :key(:char('q'), :plain))
+  session.send_event(
+    if rng.chance(0.15) { :key(:enter, :plain) } else { events[rng.below(events.size)] }
+  )
+}

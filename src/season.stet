@@ -1,4 +1,5 @@
 // A season's scores, and the best total of any season so far.
+import bytes { Bytes }
 import ./ranking { Depth }
 import ./scoring { Score }
 
@@ -12,6 +13,8 @@ pub type Season {
   // This is none until a season has been finished.
   pub readonly best_total: Int?,
 }
+
+pub Season is Bytes
 
 pub fn Season.new(first_depth: Depth) -> Season {
   Season { first_depth, scores: [], best_total: none }

@@ -1,0 +1,56 @@
+import extra/term_ui as ui
+import ./player { keys_to_build, losing_yard, peek_at_answer, press, render }
+import ./ranking { Depth }
+
+// The screen and the saucer's flight aren't kept, nor is anything else that lasts for a key or two.
+fn expect_comes_back(state: App) {
+  back = decode(encode(state)) else panic("it was taken for damaged")
+  expect back.case == state.case and back.season == state.season
+  expect bytes.encode(back.rng) == bytes.encode(state.rng)
+  expect (back.yard, back.cursor, back.lifted) == (state.yard, state.cursor, state.lifted)
+  expect back.shows_report == state.shows_report and back.screen is :farmyard
+}
+
+test "whatever the keys, the game comes back as it was" (seed: Int, depth: Depth) {
+  var state = App.new(seed, depth), session = ui.Session.new((80, 24)), rng = random.new(seed)
+  for _ in 0..25 {
+    _ = render(edit session, edit state)
+    expect_comes_back(state)
+    if rng.chance(0.4) {
+      session.send_keys(["i", "\r"][rng.below(2)])
+    } else {
+      player.send_any_key(edit rng, edit session)
+    }
+  }
+}
+
+test "it comes back from each stage of a season, and from the start of the next" {
+  var state = App.new(1, 1)
+  for wins in [true, false, true, true, false] {
+    answer = peek_at_answer(state.case)
+    final = if wins { answer.solution } else { losing_yard(answer) }
+    for keys in ["", "i", "\r", "i", "ty", keys_to_build(final), "\r", "n"] {
+      _ = press(edit state, keys)
+      expect_comes_back(state)
+    }
+  }
+
+  expect state.shows_report
+  _ = press(edit state, "n")
+  expect_comes_back(state)
+}
+
+test "a save that's cut short, added to or changed in any one byte is damaged" {
+  var state = App.new(7, 2)
+  _ = press(edit state, "i\ri")
+  whole = encode(state)
+  expect decode(concat([whole, "\n"])) is none
+  for at in 0..whole.size {
+    expect decode(whole[..at]) is none
+    var changed = copy whole
+    for _ in 0..255 {
+      changed[at] = changed[at] +% 1
+      expect decode(changed) is none
+    }
+  }
+}
