@@ -21,7 +21,10 @@ pub type Question = skip_experiments | quit
 pub type Screen = help | farmyard | notebook(page: Size)
 
 // Whether the season would outlast this sitting. Practice never does.
-pub type Saving = practice | unsaved
+pub type Saving = practice | saved | unsaved
+
+// Saving takes a while, so it's usually done only if there's progress, and not as the yard changes.
+pub type Occasion = if_progress | now
 
 pub const flight_frames = 30
 pub type FlightFrame = Int where 0 <= it < flight_frames
@@ -78,7 +81,7 @@ pub fn App.next_case(edit self) {
 
 pub fn App.has_work_to_lose(self) -> Bool {
   has_landing = not @season.scores.is_empty() or not @case.notebook.landings.is_empty()
-  has_landing and not @season.is_finished()
+  @saving is not :saved and has_landing and not @season.is_finished()
 }
 
 // Returns the yard to draw, in which a lifted square is already at the cursor.

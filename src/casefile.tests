@@ -98,8 +98,10 @@ fn frames_while_open(take start: App, script: [Text]) -> List<List<List<Run>>> {
   for keys in script {
     session.send_keys(keys)
     loop {
-      frame =
-        session.render((edit provider) => with ui.View = edit provider { view.show(edit state) })
+      frame = session.render((edit provider) => with ui.View = edit provider {
+        view.show(edit state, player.never_save)
+      })
+
       if state.case.is_closed() { return frames }
       frames.push(frame.runs())
       if state.flight is none { break }

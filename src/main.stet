@@ -6,8 +6,9 @@ import io
 import screen_io { ScreenIo }
 import terminal
 import extra/term_ui as ui
-import ./app { App }
+import ./app { App, Occasion }
 import ./ranking { Depth }
+import ./save_file { SaveFile }
 import ./view
 
 // Arrange a farmyard to find out how visiting aliens decide who is in charge.
@@ -21,14 +22,24 @@ Options is cli.Cli {}
 // How long the program has to finish after a signal such as SIGTERM.
 const time_to_stop = 5s
 
+// In practice there's no file.
+type Game { app: App, file: SaveFile? }
+
+fn save(edit file: SaveFile?, edit app: App, occasion: Occasion) {
+  if edit file is some(open) { open.save(edit app, occasion) }
+}
+
 // Takes over the terminal, runs the view until it ends, and then puts the terminal back.
-fn run_on_screen(edit app: App) -> ui.Ending {
+fn run_on_screen(edit game: Game) -> ui.Ending {
   (ending, received) = terminal.full_screen(time_to_stop, screen => with ScreenIo = screen.io() {
     options = ui.Options { uses_mouse: false, uses_alt: false }
-    ui.run(edit app, options, (edit draft, edit provider) => with ui.View = edit provider {
-      view.show(edit draft)
+    ui.run(edit game, options, (edit draft, edit provider) => with ui.View = edit provider {
+      view.show(edit draft.app, (edit app, occasion) => save(edit draft.file, edit app, occasion))
     })
   })
+
+  // Ctrl-C and signals don't go through the view, and a signal may have cut a save short.
+  save(edit game.file, edit game.app, :now)
 
   // If a signal stopped the program, it exits by that signal once main has returned.
   if received is some(signal) { Signals.exit_with_signal(signal) }
@@ -38,9 +49,22 @@ fn run_on_screen(edit app: App) -> ui.Ending {
 fn main() -> u8 {
   options = cli.read<Options>("cows") catch e { return cli.report(e) }
   seed = options.seed else Random.below(1 << 62)
-  var app = App { ..App.new(seed, options.tests else 1), screen: :help }
-  if options.tests is none and options.seed is none { app.saving = :unsaved }
-  ending = run_on_screen(edit app) catch e {
+  is_practice = options.tests is not none or options.seed is not none
+  var file = if is_practice { none } else { SaveFile.locate() }, resumed: App? = none
+  if edit file is some(found) {
+    resumed = found.open() catch trouble {
+      return io.report(1, "cows: can't use {found.path()}: {trouble}")
+    }
+  }
+
+  app = resumed else App {
+    ..App.new(seed, options.tests else 1),
+    screen: :help,
+    saving: if is_practice { :practice } else { :unsaved },
+  }
+
+  var game = Game { app, file }
+  ending = run_on_screen(edit game) catch e {
     return io.report(1, "cows: can't use the terminal: {e}")
   }
 

@@ -38,8 +38,12 @@ pub const every_key: List<Event> = (
   named_keys + List.filled_by(95, index => Key.char(Char(u8(' ' + index))))
 ).map(key => Event.key(key, :plain))
 
+pub fn never_save(edit _state: App, _occasion: app.Occasion) {}
+
 pub fn render(edit session: ui.Session, edit state: App) -> Text {
-  session.render((edit provider) => with ui.View = edit provider { view.show(edit state) }).text()
+  session
+    .render((edit provider) => with ui.View = edit provider { view.show(edit state, never_save) })
+    .text()
 }
 
 // Types the keys, waits for any saucer to land, and returns the text on the screen.

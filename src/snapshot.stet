@@ -9,9 +9,11 @@ import ./yard { Spot, Yard }
 
 // All that mustn't be lost, however the game stops. The generator is here so that stopping can't
 // draw another next case.
-pub data Progress { rng: Rng, case: History, season: Season, shows_report: Bool }
+data Progress { rng: Rng, case: History, season: Season, shows_report: Bool }
 
-pub fn Progress.of(state: App) -> Progress {
+Progress is Bytes
+
+fn Progress.of(state: App) -> Progress {
   Progress {
     rng: state.rng,
     case: state.case.history(),
@@ -19,6 +21,9 @@ pub fn Progress.of(state: App) -> Progress {
     shows_report: state.shows_report,
   }
 }
+
+// These bytes change when the player makes progress, and not when they only arrange the yard.
+pub fn encode_progress(state: App) -> List<u8> { bytes.encode(Progress.of(state)) }
 
 data Snapshot { progress: Progress, yard: Yard, cursor: Spot, lifted: Spot? }
 

@@ -1,7 +1,7 @@
 // Which screen is shown, and what each key does.
 import extra/term_ui as ui
 import extra/tui { Style }
-import ./app { App, Question, Saving }
+import ./app { App, Occasion, Question, Saving }
 import ./help_view
 import ./notebook_view
 import ./report_view
@@ -13,10 +13,11 @@ const width = 80
 const height = 24
 
 const frame_time = 50ms
+const time_between_retries = 2s
 
 // This runs again after every key or timer, so change the state only inside a handler, such as
 // `if ui.is_pressed(…)` or `if ui.every(…)`.
-pub fn show(edit state: App) {
+pub fn show(edit state: App, save: fn(edit App, Occasion)) {
   ui.intercept_keys(event => {
     state.notice = none
     if state.flight is none { return false }
@@ -30,13 +31,18 @@ pub fn show(edit state: App) {
 
   if state.flight is not none and ui.every("saucer", frame_time) { state.fly_on() }
 
+  // This has to come after the landings above and before any drawing, so that nothing is shown
+  // until it's saved. What the keys below change isn't drawn until the next run.
+  is_retry = state.saving is :unsaved and ui.every("retry", time_between_retries)
+  save(edit state, if is_retry { :now } else { :if_progress })
+
   ui.with_size((columns, rows) => {
     if columns >= width and rows >= height {
       margin = ((columns - width) / 2, (rows - height) / 2)
-      ui.column(height: :fill, padding: margin, () => current_screen(edit state))
+      ui.column(height: :fill, padding: margin, () => current_screen(edit state, save))
     } else {
       ui.text("Please make the window at least {width} by {height}. It's {columns} by {rows}.")
-      quit_key(edit state)
+      quit_key(edit state, save)
       ui.key_help()
     }
   })
@@ -44,7 +50,7 @@ pub fn show(edit state: App) {
   if state.question is some(question) { confirm(edit state, question) }
 }
 
-fn current_screen(edit state: App) {
+fn current_screen(edit state: App, save: fn(edit App, Occasion)) {
   match state.screen {
     :help => help(edit state)
     :farmyard if state.shows_report => report(edit state)
@@ -53,21 +59,23 @@ fn current_screen(edit state: App) {
   }
 
   saving_tag(state.saving)
-  quit_key(edit state)
+  quit_key(edit state, save)
   ui.key_help()
 }
 
 fn saving_tag(saving: Saving) {
   (text, style) = match saving {
     :practice => (" Practice ", Style { reverse: true })
+    :saved => return
     :unsaved => (" Season not saved ", Style { color: :yellow, reverse: true })
   }
 
   ui.overlay(:top_right, () => ui.label(text, style: style))
 }
 
-fn quit_key(edit state: App) {
+fn quit_key(edit state: App, save: fn(edit App, Occasion)) {
   if ui.is_pressed(:char('q'), help: "quit") {
+    save(edit state, :now)
     if state.has_work_to_lose() { state.question = :quit } else { ui.quit() }
   }
 }

@@ -1,0 +1,166 @@
+// These tests run the real main on a simulated machine, where it can be killed and started again.
+import extra/tui
+import server/scenarios {
+  HostProcess, becomes_true, power_loss, read_file_bytes, start_command, wait, write_file,
+}
+import ./casefile { Answer }
+import ./main
+import ./player { down, keys_to_build, left, losing_yard, peek_at_answer, right }
+import ./screen
+import ./yard
+
+with scenarios
+
+const save_path = "state/cows/season"
+
+fn on_machine(scene: fn()) {
+  scenarios.run(main.main, autostart: false, settings: ["XDG_STATE_HOME=state"], scene)
+}
+
+fn shown(game: HostProcess) -> Text {
+  var pane = tui.Pane.new(80, 24, 0)
+  _ = pane.push(game.terminal_output().bytes)
+  pane.frame(0).text()
+}
+
+// Types the keys, and returns the screen as soon as it has the expected text.
+fn press(game: HostProcess, keys: Str, expected: Str) -> Text {
+  game.type_text(keys)
+  if not becomes_true(5s, () => shown(game).contains(expected)) {
+    panic("it didn't show {expected}, but\n{shown(game)}")
+  }
+
+  shown(game)
+}
+
+fn quit(game: HostProcess) {
+  game.type_text("q")
+  expect game.wait_for_exit(5s) == 0
+}
+
+fn start(arguments: Str = "") -> HostProcess { start_command(arguments, has_terminal: true) }
+
+// Starts a game that has no save to go on from, and leaves the help.
+fn start_afresh(arguments: Str = "") -> HostProcess {
+  game = start(arguments)
+  _ = press(game, "", "THEY GREETED THE COWS FIRST")
+  _ = press(game, "\r", "Case 1 of 5")
+  game
+}
+
+fn saved_bytes() -> List<u8> { read_file_bytes(save_path) else panic("there's no save") }
+
+fn saved_answer() -> Answer {
+  peek_at_answer(snapshot.decode(saved_bytes())?.case else panic("the save is damaged"))
+}
+
+// Saves a new season whose first case is that of `--seed 14`, and starts the game on it.
+fn start_seed_14() -> HostProcess {
+  write_file(save_path, snapshot.encode(App.new(14, 1)))
+  game = start()
+  _ = press(game, "", "Case 1 of 5")
+  game
+}
+
+// Goes straight to the final task, and returns the reveal.
+fn finish_case(game: HostProcess, final: yard.Yard) -> Text {
+  press(game, "ty{keys_to_build(final)}\r\r", "The rule")
+}
+
+test "after q, the game carries on with the same yard, notebook and ideas" {
+  on_machine(() => {
+    game = start_seed_14()
+    answer = saved_answer()
+    _ = press(game, "\r", "3 of 14 rankings fit")
+    _ = press(game, "i", "The notebook's idea")
+    before = press(game, "{right}{down}c {left} {down}", "╭ A3")
+    quit(game)
+
+    again = start()
+    expect press(again, "", "2 experiments left") == before
+    expect screen.standing(press(again, "i", "The notebook's idea"))
+      == "Total 0 · A sure win is worth 25"
+    expect finish_case(again, answer.solution).contains("1. most neighbors")
+  })
+}
+
+test "a first sitting starts at the help, and saves its case before any key" {
+  on_machine(() => {
+    game = start()
+    expect not press(game, "", "THEY GREETED THE COWS FIRST").contains("not saved")
+    first = saved_bytes()
+    game.signal(:kill)
+    _ = game.wait_for_exit(5s)
+
+    again = start()
+    _ = press(again, "", "3 experiments left")
+    quit(again)
+    expect saved_bytes() == first
+  })
+}
+
+type Stop = kill | hang_up | interrupt | power_cut
+
+fn restart(game: HostProcess, stop: Stop) -> HostProcess {
+  match stop {
+    :kill => game.signal(:kill)
+    :hang_up => game.signal(:hup)
+    :interrupt => game.type_text("\x03")
+    :power_cut => power_loss()
+  }
+
+  _ = game.wait_for_exit(5s)
+  start()
+}
+
+test "stopping at a greeting, an idea, a collection or a verdict takes nothing back" {
+  stop = each(Stop.all)
+  on_machine(() => {
+    var game = start_seed_14()
+    lost = losing_yard(saved_answer())
+
+    // The disk is slow, so a screen that came before its save would be caught.
+    scenarios.set_disk_fault(:slow(500ms))
+    for (keys, expected) in [
+      ("\r", "They greeted the cows"),
+      ("i", "worth 25"),
+      ("ty", "f farmer ×1"),
+      ("{keys_to_build(lost)}\r", "You lose"),
+      ("n", "Case 2 of 5"),
+    ] {
+      before = press(game, keys, expected)
+      game = restart(game, stop)
+
+      // The lines below these may have had a notice.
+      expect press(game, "", "Total").lines()[..20] == before.lines()[..20]
+    }
+  })
+}
+
+test "the report is there after q, and the best total outlasts its season" {
+  on_machine(() => {
+    var game = start_afresh()
+    for number in 1..=5 {
+      _ = finish_case(game, saved_answer().solution)
+      game = restart(game, :kill)
+      expect screen.standing(press(game, "", "A lucky win")) == "Total {5 * number}"
+      _ = press(game, "n", if number < 5 { "Case {number + 1} of 5" } else { "Best total" })
+    }
+
+    report = shown(game)
+    expect screen.report(report)[10..] == ["Total 25", "Best total 25"]
+    quit(game)
+    game = start()
+    expect press(game, "", "Best total") == report
+    _ = press(game, "n", "Case 1 of 5")
+    game = restart(game, :kill)
+    for number in 1..=5 {
+      _ = press(game, "", "Case {number} of 5")
+      _ = finish_case(game, losing_yard(saved_answer()))
+      game.type_text("n")
+    }
+
+    expect screen.report(press(game, "", "Best total"))[10..] == ["Total 0", "Best total 25"]
+    quit(game)
+  })
+}
