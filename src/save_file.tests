@@ -164,3 +164,179 @@ test "the report is there after q, and the best total outlasts its season" {
     quit(game)
   })
 }
+
+test "practice neither reads nor writes the save, even beside a running game" {
+  on_machine(() => {
+    game = start_afresh()
+    for number in 2..=3 {
+      _ = finish_case(game, saved_answer().solution)
+      _ = press(game, "n", "Case {number} of 5")
+    }
+
+    before = saved_bytes()
+    practice = start_afresh("--tests 3 --seed 1")
+    var twin = App.new(1, 3)
+    for _ in 0..5 {
+      solution = peek_at_answer(twin.case).solution
+      expect finish_case(practice, solution).contains("Practice")
+      practice.type_text("n")
+      _ = player.press(edit twin, "ty{keys_to_build(solution)}\r\rn")
+    }
+
+    expect screen.report(press(practice, "", "The season's report"))[10..] == ["Total 25"]
+    quit(practice)
+    expect saved_bytes() == before
+    quit(game)
+  })
+}
+
+test "practice starts even if the save is damaged" {
+  on_machine(() => {
+    write_file(save_path, "moo")
+    quit(start_afresh(each("--tests 1", "--seed 1")))
+    expect saved_bytes() == "moo".bytes
+  })
+}
+
+fn expect_refusal(reason: Str) {
+  before = read_file_bytes(save_path)
+  game = start()
+  expect game.wait_for_exit(5s) == 1
+  said = game.terminal_output()
+  expect said.contains(save_path) and said.contains(reason) and not said.contains("╭")
+  expect read_file_bytes(save_path) == before
+}
+
+test "a damaged save is named, and left as it is" {
+  on_machine(() => {
+    quit(start_afresh())
+    whole = saved_bytes()
+    var changed = copy whole
+    changed[whole.size / 2] = changed[whole.size / 2] ^ 1
+    for contents in [copy whole[..whole.size / 2], changed, []] {
+      write_file(save_path, contents)
+      expect_refusal("it's damaged")
+    }
+  })
+}
+
+test "a save that can't be read isn't taken for a missing one" {
+  on_machine(() => {
+    write_file("{save_path}/inside", "")
+    expect_refusal("it can't be read")
+  })
+}
+
+test "a second copy doesn't start until the first is gone" {
+  on_machine(() => {
+    first = start_seed_14()
+    expect_refusal("another copy of the game is using it")
+    _ = press(first, "\r", "They greeted")
+    expect_refusal("another copy of the game is using it")
+    _ = press(restart(first, :kill), "", "2 experiments left")
+  })
+}
+
+test "of two copies that start together, just one plays" {
+  on_machine(() => simulate(only: [], () => {
+    copies = [start(), start()]
+    wait(1s)
+    expect copies.count(game => shown(game).contains("THEY GREETED")) == 1
+    expect copies.count(game => game.exit_code() == 1) == 1
+  }))
+}
+
+test "without a folder the game plays unsaved, and q asks once there's a landing" {
+  on_machine(() => {
+    write_file("state", "This file is in the way.")
+    quit(start_afresh())
+    game = start_afresh()
+    expect press(game, "\r", "They greeted").contains("Season not saved")
+    _ = press(game, "q", "This season won't be saved.")
+    game.type_text("y")
+    expect game.wait_for_exit(5s) == 0
+  })
+}
+
+test "the game plays unsaved if the user has no home" {
+  scenarios.run(main.main, autostart: false, settings: ["HOME="], () => {
+    expect shown(start_afresh()).contains("Season not saved")
+  })
+}
+
+test "once the folder can be made, the season is saved and other copies are kept out" {
+  on_machine(() => {
+    write_file("state", "This file is in the way.")
+    game = start_afresh()
+    _ = press(game, "\r", "They greeted")
+    scenarios.remove_file("state")
+    expect becomes_true(5s, () => not shown(game).contains("not saved"))
+    expect_refusal("another copy")
+    _ = press(restart(game, :kill), "", "2 experiments left")
+  })
+}
+
+test "a game that started without a folder never replaces a season that it hasn't read" {
+  on_machine(() => {
+    write_file("state", "This file is in the way.")
+    game = start_afresh()
+    scenarios.remove_file("state")
+    other = start_seed_14()
+    _ = press(other, "\r\r", "They greeted")
+    quit(other)
+    before = saved_bytes()
+    expect press(game, "i", "The notebook's idea").contains("Season not saved")
+    quit(game)
+    expect saved_bytes() == before
+  })
+}
+
+test "play goes on after a save fails, and the screen says so until one works" {
+  on_machine(() => {
+    game = start_seed_14()
+    scenarios.set_disk_fault(each(:full, :error))
+    expect press(game, "\r", "They greeted").contains("Season not saved")
+    expect press(game, "\t", "Rankings").contains("Season not saved")
+    _ = press(game, "q", "Quit?")
+    _ = press(game, "n\ti", "The notebook's idea")
+    wait(10s)
+    expect shown(game).contains("Season not saved")
+
+    scenarios.set_disk_fault(:ok)
+    expect becomes_true(5s, () => not shown(game).contains("not saved"))
+    expect press(restart(game, :power_cut), "", "2 experiments left").contains("worth 25")
+  })
+}
+
+test "q asks if the yard can't be saved, and doesn't once it can" {
+  on_machine(() => {
+    game = start_seed_14()
+    _ = press(game, "\r", "They greeted")
+    scenarios.set_disk_fault(:full)
+    expect press(game, "wq", "Quit?").contains("Season not saved")
+    scenarios.set_disk_fault(:ok)
+    game.type_text("n")
+    quit(game)
+    _ = press(start(), "", "A1: worm")
+  })
+}
+
+test "a stop at any moment keeps all that has been shown" (delay: u8) {
+  stop = each(Stop.all)
+  on_machine(() => {
+    game = start_seed_14()
+    lost = losing_yard(saved_answer())
+    scenarios.set_disk_fault(:slow(30ms), optional: true)
+    game.type_text("\r\rity{keys_to_build(lost)}\r\r")
+    wait(Duration.from_ms(Int(delay) + 1))
+    again = restart(game, stop)
+    _ = press(again, "", "Total")
+
+    drawn = game.terminal_output()
+    kept = snapshot.decode(saved_bytes())?.case else panic("the save is damaged")
+    expect not drawn.contains("They greeted") or kept.notebook.landings.size > 0
+    expect not drawn.contains("The notebook's idea") or kept.paid_ideas.size == 1
+    expect not drawn.contains("×1") or kept.stage is not :experiments
+    expect not drawn.contains("The rule") or kept.stage is :lost
+  })
+}
