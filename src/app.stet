@@ -74,6 +74,15 @@ pub fn App.case_number(self) -> Size {
 
 // After a season's last case, this starts a new season.
 pub fn App.next_case(edit self) {
+  claim if (old @season.scores).size == 5 {
+    @season.scores.is_empty()
+  } else {
+    @season == old @season
+  }
+
+  claim @season.best_total == old @season.best_total and @saving == old @saving
+  claim @case.stage is :experiments and @case.paid_ideas.is_empty()
+
   if @season.is_finished() { @season.start_again() }
   case = Case.new(edit @rng, @season.next_depth())
   self = App { rng: @rng, case, season: @season, saving: @saving }
@@ -151,6 +160,13 @@ pub fn App.fly_on(edit self) {
 }
 
 pub fn App.touch_down(edit self) {
+  // The landing that closes a case scores it. No other does anything to the season.
+  claim not (old @case).is_closed()
+  claim match @case.score() {
+    some(score) => @season.scores == old @season.scores + [score]
+    none => @season == old @season
+  }
+
   @flight = none
   @case.land(@yard) catch reason { panic("the yard changed during the flight: {reason}") }
   if @case.score() is some(score) { @season.record(score) }

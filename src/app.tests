@@ -2,6 +2,7 @@
 import extra/term_ui as ui
 import ./model
 import ./player { keys_to_build, peek_at_answer, press, render, send_any_key }
+import ./scoring { Score }
 import ./screen
 
 // Random keys would seldom set out a whole collection, so some runs start with that done.
@@ -57,6 +58,16 @@ test "whatever the keys, one ranking decides every landing, and the screen is tr
       landing = Landing { scene: last_seen, greeted: model.greeting(answer.secret, last_seen) }
       expect state.case.notebook.landings == before.case.notebook.landings + [landing]
     }
+
+    // A case is scored as it closes, and at no other time.
+    has_just_closed = state.case.is_closed() and not before.case.is_closed()
+    added: List<Score> = if has_just_closed and state.case.score() is some(score) {
+      [score]
+    } else {
+      []
+    }
+
+    expect state.season.scores == before.season.scores + added
 
     if state.screen is :farmyard and state.flight is none and state.question is none {
       expect_true_screen(shown, state, answer)

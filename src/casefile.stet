@@ -69,6 +69,7 @@ pub type Case {
     @paid_ideas == old @paid_ideas
       or (@stage is :experiments and @paid_ideas == old @paid_ideas + [@notebook.landings.size])
   }
+  claim @paid_ideas.size <= [3, 5, 7][@depth - 1]
   claim every at in 0..@paid_ideas.size {
     at <= @paid_ideas[at] <= @notebook.landings.size
       and @paid_ideas[at] < [3, 5, 7][@depth - 1]
@@ -233,7 +234,9 @@ pub fn Case.land(edit self, scene: Yard) {
     @stage = if task.is_farmer_alone(scene, greeted) { :won } else { :lost }
   }
 
+  spec fitted = @notebook.fitting
   @notebook.record(Landing { scene, greeted })
+  prove fitted_before_final(@notebook) == fitted
 }
 
 // Gives up any experiments that are left.
@@ -254,6 +257,25 @@ pub fn Case.answer(self) -> Answer? {
 
 pub fn Case.score(self) -> Score? {
   claim (result is not none) == (@stage is :won | :lost)
+  claim if result is some(score) {
+    score.rule == @secret
+      and score.is_won == (@stage is :won)
+      and score.odds == @odds
+      and score.experiments == @notebook.landings.size - 1
+      and score.effort == @effort()
+  }
+
+  // A win is sure just when every ranking that fitted would have greeted the farmer alone.
+  claim if result is some(score) and @notebook.landings.last() is some(final) {
+    (score.outcome() is :sure_win)
+      == (@stage is :won
+        and every one in fitted_before_final(@notebook) { task.farmer_wins(one, final.scene) })
+  }
+
+  // However much help the player has had, a win never scores less than a lucky guess.
+  claim if result is some(score) {
+    if @stage is :won { 5 <= score.points() <= 95 } else { score.points() == 0 }
+  }
 
   Score {
     rule: @secret,
@@ -289,6 +311,8 @@ pub fn Case.history(self) -> History {
 
 // Plays the case again by the usual rules. Returns none if they couldn't have led to this history.
 pub fn History.replay(self) -> Case? {
+  claim if result is some(replayed) { replayed.history() == self }
+
   blank = Notebook.new(@depth)
   if not blank.candidates.has(@secret) or not task.farmer_wins(@secret, @solution) { return none }
   var case = Case {
@@ -309,4 +333,10 @@ pub fn History.replay(self) -> Case? {
   }
 
   if case.history() == self { case } else { none }
+}
+
+// A history leaves nothing out, so a replay can't give a case other than the one that was saved.
+pub proof fn history_is_whole(one: Case, other: Case) {
+  require one.history() == other.history()
+  claim one == other
 }

@@ -24,6 +24,9 @@ pub fn Effort.sure_points(self) -> Int {
 pub data Odds { winning: Size, fitting: Size }
 
 pub fn Odds.of(fitting: [Ranking], scene: Yard) -> Odds {
+  claim result.fitting == fitting.size
+  claim result.winning == fitting.count(one => task.farmer_wins(one, scene))
+
   Odds { winning: fitting.count(one => task.farmer_wins(one, scene)), fitting: fitting.size }
 }
 
@@ -40,7 +43,16 @@ pub fn Score.outcome(self) -> Outcome {
   if not @is_won { :loss } else if @odds.winning == @odds.fitting { :sure_win } else { :lucky_win }
 }
 
+// This repeats the rules for points, so that a slip in the code can't change the claims too.
+pub spec fn points_due(score: Score) -> Int {
+  if not score.is_won { return 0 }
+  if score.odds.winning != score.odds.fitting { return 5 }
+  20 * score.effort.tests + 5 * score.effort.unused_experiments - 5 * score.effort.ideas
+}
+
 pub fn Score.points(self) -> Int {
+  claim result == points_due(self)
+
   match @outcome() {
     :sure_win => @effort.sure_points()
     :lucky_win => lucky_points

@@ -13,6 +13,16 @@ pub type Season {
   // This is none until a season has been finished.
   pub readonly best_total: Int?,
 }
+  claim @scores.size <= 5
+  // No score is changed or dropped until the season is over and a new one begins.
+  claim every method {
+    (@scores.size >= (old @scores).size and @scores[..(old @scores).size] == old @scores)
+      or ((old @scores).size == 5 and @scores.is_empty())
+  }
+  // The best total never falls.
+  claim every method {
+    if old @best_total is some(before) { @best_total is some(best) and best >= before }
+  }
 
 pub Season is Bytes
 
@@ -22,7 +32,11 @@ pub fn Season.new(first_depth: Depth) -> Season {
 
 pub fn Season.is_finished(self) -> Bool { @scores.size == case_count }
 
-pub fn Season.total(self) -> Int { @scores.sum(score => score.points()) }
+pub fn Season.total(self) -> Int {
+  claim result == @scores.sum(score => scoring.points_due(score))
+
+  @scores.sum(score => score.points())
+}
 
 // A win brings aliens with longer rankings, up to three tests.
 pub fn Season.next_depth(self) -> Depth {
@@ -32,6 +46,14 @@ pub fn Season.next_depth(self) -> Depth {
 
 pub fn Season.record(edit self, take score: Score) {
   require not @is_finished()
+  claim @scores == old @scores + [score]
+
+  // Only a finished season counts toward the best total.
+  claim if @scores.size < 5 {
+    @best_total == old @best_total
+  } else {
+    @best_total is some(best) and best == max(@total(), (old @best_total) else @total())
+  }
 
   @scores.push(score)
   if not @is_finished() { return }
@@ -41,6 +63,7 @@ pub fn Season.record(edit self, take score: Score) {
 
 pub fn Season.start_again(edit self) {
   require @is_finished()
+  claim @scores.is_empty() and @best_total == old @best_total
 
   @scores.clear()
 }
