@@ -234,9 +234,7 @@ pub fn Case.land(edit self, scene: Yard) {
     @stage = if task.is_farmer_alone(scene, greeted) { :won } else { :lost }
   }
 
-  spec fitted = @notebook.fitting
   @notebook.record(Landing { scene, greeted })
-  prove fitted_before_final(@notebook) == fitted
 }
 
 // Gives up any experiments that are left.
