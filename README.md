@@ -6,10 +6,10 @@ yard, invite a landing and see who gets greeted. After a few experiments, set ou
 so that the farmer alone is greeted, and the rule is revealed.
 
     stet build
-    tmp/main                        # starts with one test, and each win allows one more
-    tmp/main --tests 3 --seed 7     # the hardest aliens, and the same first case each time
+    tmp/main                        # plays a season, or carries on with the saved one
+    tmp/main --tests 3 --seed 7     # practice: the hardest aliens, and the same first case each time
 
-It needs a UTF-8 terminal of at least 80 by 24. It saves nothing.
+It needs a UTF-8 terminal of at least 80 by 24.
 
 | Key | What it does |
 |-|-|
@@ -19,10 +19,10 @@ It needs a UTF-8 terminal of at least 80 by 24. It saves nothing.
 | Space | Pick a square up, and put it down. Esc puts it back |
 | `x`, `X` | Clear the square, or the whole yard |
 | Enter | Invite a landing |
-| `i` | Replace the yard with the notebook's idea for an experiment |
+| `i` | Replace the yard with the notebook's idea for an experiment, which costs points |
 | Tab | Open the notebook: the rankings that still fit, and each landing's measurements |
 | `t` | Go on to the final task |
-| `n`, `a` | After the reveal: take the next case, or see a solution to one that you lost |
+| `n`, `a` | After the reveal: go on to the next case or the report, or see a solution if you lost |
 | `?`, `q` | Show the help, or quit |
 
 A test prefers the most or the least of one measure: legs, weight, height, steps to a fence, steps
@@ -37,8 +37,27 @@ up to three.
 Height is 0 on the grass, 1 on a stool and 2 on a bale. The aliens count a stool's three legs as its
 occupant's, and a sack adds 1 to its carrier's weight.
 
+## Seasons and points
+A season is five cases. It starts at one test, and each win allows one more, up to three. After the
+fifth reveal, `n` shows the report, and `n` again starts a new season.
+
+A win is *sure* if every ranking that fitted just before the final landing would greet the farmer
+alone in your yard. It scores 20 for each test that the case allows, plus 5 for each unused
+experiment, less 5 for each idea paid for. Any other win is *lucky*, and scores 5. A loss scores 0.
+You pay when `i` sets an idea out, and further ideas cost nothing more until the next landing.
+
+## The save
+The game saves each landing, idea, collection and new case before it shows it, and saves the yard
+when you quit. The file is `cows/season`, under `$XDG_STATE_HOME` if that's set, or else
+`%LOCALAPPDATA%` or `~/.local/state`. To start over, remove it while the game isn't running.
+
+If the file is unreadable or damaged, or another copy is using it, the game says so and exits with 1.
+If saving fails, play goes on, and the top right corner says "Season not saved" until a save works.
+
+With `--tests` or `--seed` the season is practice. It has no best total, and doesn't use the save.
+
 ## What's proved
-The proofs stop at the game's state. None of them is about the keys, or what's drawn.
+The proofs stop at the game's state. None of them is about the keys, the disk or what's drawn.
 - **The greeting.** Every creature in the yard is measured once, as described above. The aliens
   greet exactly those whom nobody outranks, and that's somebody whenever the yard has a creature.
   The table of legs and weights is only tested, and so is which measurement each test reads.
@@ -58,22 +77,38 @@ The proofs stop at the game's state. None of them is about the keys, or what's d
 - **The verdict.** The final landing is accepted just when the yard has the same count of each piece
   as the collection, and it wins just when the aliens greet the farmer alone. Nothing else closes a
   case, and nothing reopens one. Counting the pieces and creatures in a yard is only tested.
-- **The secret.** A case gives its answer when asked only once it's won or lost. Until then, a
-  greeting that's handed to the yard's screen is always one from the notebook. That the ranking
-  doesn't get out some other way is only tested.
+- **The secret.** A case gives its answer or its score only once it's won or lost. Until then, a
+  greeting that's handed to the yard's screen is always one from the notebook, and what a sure win
+  is worth goes only by the tests allowed, the experiments used and the ideas paid for. That the
+  ranking doesn't get out some other way is only tested, and the save does hold it.
+- **Points.** Asking for an idea is charged just when one is set out and none has been paid for
+  since the last landing, and no charge is refunded. The "2 of 3" counts the rankings that fitted
+  before the final landing, and a win is sure just when it would have won under all of them. A case
+  scores as described above, so a win is worth from 5 to 95.
+- **The season.** The landing that closes a case adds its score once, and no other landing changes
+  the season. No score is changed or dropped until the season is over, and the total is their sum.
+  The best total becomes the higher of itself and the total at the fifth score, and never falls.
+  That the keys reach the season only in those ways, and each case's level, are only tested.
 
 ## What's checked at run time
 A task is made from one of its own solutions, which is checked against the ranking as each case
 begins. It's proved that this solution is then accepted and wins. A test shows that each of the
 1,862 rankings has a task to fall back on, so making a case doesn't fail.
 
+A saved case is played again by the usual rules as it's loaded, and is refused unless that gives the
+history that was saved. It's proved that only one case can have that history.
+
 ## What's only tested
 - The keys and the screens. Tests read the yard, the beam, the notebook, the collection and the
-  reveal back from the screen, and compare them with a plain model of the rules.
+  reveal back from the screen, and compare them with a plain model of the rules. The report is
+  compared with worked examples.
 - That no screen gives the secret away, apart from what the final collection hints at. Two cases
   with different secrets and the same collection are played with the same keys, and have to look
   the same until the final landing is over.
 - That the reveal comes straight after the final flight, whichever key hurries it.
+- All of saving: that a game comes back as it was, that a save with any one byte changed is refused,
+  and that practice leaves it alone. The real `main` runs on a simulated machine with kills,
+  signals, power cuts, a failing disk and second copies, and the built program is killed too.
 - That each test's title says whom it picks, and that the secret is drawn evenly.
 - That a task can be lost, and that luck seldom wins one. The game judges a task from 80 random
   yards, so on rare occasions it gives one that luck wins more often than not.
@@ -85,8 +120,12 @@ begins. It's proved that this solution is then accepted and wins. A test shows t
 | notebook, suggestion | The rankings that fit, and ideas for experiments |
 | task, scatter | The final task, and the random yards that tasks and ideas are chosen from |
 | casefile | One case and its secret |
+| scoring, season | A case's points, and a season's scores |
+| snapshot, save_file | What's saved, and the file and lock that keep it |
 | app, view, main | The interface's state, its keys, and running it on a terminal |
-| yard_view, notebook_view, help_view, art, words | The screens, their pictures and their prose |
+| yard_view, notebook_view, report_view, help_view, art, words | The screens, their pictures and their prose |
+
+saved/ records the layout of the save. Run `stet accept` after changing a type that's in it.
 
 Tests share model.tests, which is the plain model, player.tests, which presses keys, and
 screen.tests, which reads a screen back.
