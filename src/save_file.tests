@@ -3,6 +3,7 @@ import extra/tui
 import server/scenarios {
   HostProcess, becomes_true, power_loss, read_file_bytes, start_command, wait, write_file,
 }
+import sim
 import ./casefile { Answer }
 import ./main
 import ./player { down, keys_to_build, left, losing_yard, peek_at_answer, right }
@@ -239,6 +240,7 @@ test "a second copy doesn't start until the first is gone" {
 
 test "of two copies that start together, just one plays" {
   on_machine(() => simulate(only: [], () => {
+    sim.set_max_delay(20ms)  // Otherwise a copy may not even have started after a second.
     copies = [start(), start()]
     wait(1s)
     expect copies.count(game => shown(game).contains("THEY GREETED")) == 1
