@@ -1,9 +1,10 @@
 # Notes
 
 ## Open questions
-- **What if a save turns up in a game that started without one?** That can happen if the folder
-  couldn't be reached at first, and then comes back with a season in it. Here the game never
-  replaces a save that it hasn't read, so the season that's being played stays unsaved.
+- **Should `I` bring back an idea that can't teach anything any more?** After a landing on the idea,
+  or sometimes on another yard, the rankings that still fit all agree about it. `I` is meant to work
+  after landings, but offering that yard would break rule 5 and SPEC.md. So here `I` says that the
+  idea can't tell you more, and leaves the yard alone. It could instead set it out with a warning.
 
 ## Rules that must always hold
 1. The aliens greet whoever their ranking puts first, and somebody is always greeted.
@@ -18,6 +19,8 @@
    and verdict that I've been shown still counts when I return.
 9. Every finished case is scored exactly once, by the rules for points, and the total is their sum.
 10. No score or total tells me anything about the ranking before its reveal.
+11. A yard that's brought back is exactly the one that `i` last gave me in this case.
+12. Pressing `I` never changes my points, my experiments or the notebook.
 
 ## Other rules that a player would notice
 - Creatures that the tests leave tied are greeted together, and the farmer has to win alone.
@@ -34,13 +37,17 @@
   same yard as an earlier one, is refused and isn't used up.
 - An idea is paid for when `i` sets it out. Further ideas before the next landing cost nothing more,
   and nor does an `i` that gives none. Landing on an idea uses an experiment.
+- `I` works only where `i` does, and doesn't change what the next `i` gives or costs. With no
+  experiments left it says what `i` says. Otherwise, if the case has had no idea, it says that.
+- A save from before the game had `I` has no idea to bring back until the next `i`.
 - Going on to the final task gives up any experiments that are left, so the game asks first. The
   collection is shown only then, and there's one landing for it.
 - The final task can be lost as well as won. Its collection has one farmer and at least two rivals.
 - After a lost case, the next one allows the same number of tests.
 - A key that's pressed while the saucer is flying lands it at once, and then acts as usual, except
   that Enter only lands it. In the final flight every key only lands it, even `q`, so that the
-  verdict and the rule are seen. Ctrl-C and Ctrl-Z work at any time.
+  verdict and the rule are seen. Ctrl-C and Ctrl-Z work at any time. A landing that `I` hurries
+  counts like any other, since it was Enter that invited it.
 - A season is five cases. A case joins the total at its reveal, and a season counts toward the best
   total at its fifth reveal.
 - A win is sure if every ranking that fitted just before the final landing would greet the farmer
@@ -50,6 +57,8 @@
   writes the save.
 - A landing counts when the saucer touches down. A kill during the flight leaves it untried.
 - The game doesn't start if its save is unreadable or damaged, or another copy is using it.
+- The game never replaces a save that it hasn't read. If one turns up in a game that started without
+  it, the season that's being played stays unsaved.
 - After a save fails, play goes on, and the game tries again every two seconds and at each change.
 - `q` saves the yard too, and doesn't ask if that works. If it fails, or in practice, `q` asks first
   if an unfinished season has any landing.
