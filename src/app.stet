@@ -14,6 +14,8 @@ pub type Notice =
   | refused(Refusal)
   | suggested(Suggestion)
   | nothing_to_suggest
+  | no_idea_yet
+  | idea_is_spent
 
 // Something that can't be undone, which the player is asked to confirm.
 pub type Question = skip_experiments | quit
@@ -33,6 +35,8 @@ pub data App {
   rng: Rng,
   case: Case,
   season: Season,
+  // The yard of the last idea that the player was given in this case.
+  latest_idea: Yard? = none,
   saving: Saving = :practice,
   screen: Screen = :farmyard,
   yard: Yard = opening_scene,
@@ -228,12 +232,31 @@ pub fn App.ask_for_idea(edit self) {
     @notice = :refused(:no_experiments_left)
   } else if suggestion.suggest(edit @rng, @case.notebook.fitting) is some(idea) {
     @case.pay_for_idea()
-    @lifted = none
-    @yard = idea.scene
-    @notice = :suggested(idea)
+    @latest_idea = idea.scene
+    @set_out_idea(idea)
   } else {
     @notice = :nothing_to_suggest
   }
+}
+
+// Sets out the latest idea again, unless the landings since have left nothing to learn from it.
+pub fn App.bring_back_idea(edit self) {
+  if @case.experiments_left() == 0 {
+    @notice = :refused(:no_experiments_left)
+  } else if @latest_idea is some(scene) {
+    match suggestion.assess(@case.notebook.fitting, scene) {
+      some(idea) => @set_out_idea(idea)
+      none => @notice = :idea_is_spent
+    }
+  } else {
+    @notice = :no_idea_yet
+  }
+}
+
+fn App.set_out_idea(edit self, idea: Suggestion) {
+  @lifted = none
+  @yard = idea.scene
+  @notice = :suggested(idea)
 }
 
 // Sets out an earlier landing's yard again, so that it can be looked at or varied.

@@ -59,7 +59,7 @@ pub spec fn keeps_promise(fitting: [Ranking], idea: Suggestion) -> Bool {
 }
 
 // Returns none if the rankings would all greet the same creatures.
-fn assess(fitting: [Ranking], scene: Yard) -> Suggestion? {
+pub fn assess(fitting: [Ranking], scene: Yard) -> Suggestion? {
   claim if result is some(idea) { idea.scene == scene and disagree_on(fitting, scene) }
   claim if result is some(idea) { keeps_promise(fitting, idea) }
   claim (result is not none) == disagree_on(fitting, scene)

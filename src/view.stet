@@ -113,6 +113,7 @@ fn farmyard(edit state: App) {
 
   if state.case.stage is :experiments {
     if ui.is_pressed(:char('i'), help: "idea") { state.ask_for_idea() }
+    if ui.is_pressed(:char('I')) { state.bring_back_idea() }
     if ui.is_pressed(:char('t'), help: "task") { state.ask_for_final_task() }
   }
 

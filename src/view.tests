@@ -211,9 +211,9 @@ test "a key that belongs to another stage does nothing" {
   answer = peek_at_answer(state.case)
   (lead_up, idle_keys) = each(
     ("", "na"),
-    ("ty", "itna"),
-    ("ty{keys_to_build(answer.solution)}\r", "itafx X\r"),
-    ("ty{keys_to_build(losing_yard(answer))}\r", "itfx X\r"),
+    ("ty", "iItna"),
+    ("ty{keys_to_build(answer.solution)}\r", "iItafx X\r"),
+    ("ty{keys_to_build(losing_yard(answer))}\r", "iItfx X\r"),
   )
   before = press(edit state, lead_up)
   for key in idle_keys.chars { expect press(edit state, "{key}") == before }

@@ -210,6 +210,9 @@ fn show_notice(notice: Notice) {
       )
     }
     :nothing_to_suggest => ui.text("Only one ranking fits, so no experiment can tell you more.")
+    :no_idea_yet => ui.text("There's no idea to bring back. Press i for one.")
+    :idea_is_spent =>
+      ui.text("The last idea can't tell you more: no rankings that still fit disagree about it.")
     :refused(reason) => ui.text(words.refusal(reason), style: warning)
   }
 }
