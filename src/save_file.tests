@@ -138,6 +138,46 @@ test "stopping at a greeting, an idea, a collection or a verdict takes nothing b
   })
 }
 
+test "I brings back the latest idea, however the last sitting ended" {
+  stop: Stop? = each(none, :kill, :hang_up, :interrupt, :power_cut)
+  on_machine(() => {
+    var game = start_afresh()
+
+    // The second idea costs nothing more, but has to be saved all the same.
+    for _ in 0..2 {
+      idea = press(game, "i", "The notebook's idea")
+      _ = press(game, "X", "Arrange the yard")
+      if stop is some(how) {
+        game = restart(game, how)
+        _ = press(game, "", "Case 1 of 5")
+      } else {
+        quit(game)
+        game = start()
+        expect screen.drawn_yard(press(game, "", "Case 1 of 5")) == yard.Yard {}
+      }
+
+      expect press(game, "I", "The notebook's idea") == idea and idea.contains("worth 30")
+      _ = press(game, "X", "Arrange the yard")
+    }
+  })
+}
+
+// The game wrote this before it kept the latest idea, after i, X and q.
+const older_save: [u8] = embed "old_saves/first_case.bin"
+
+test "an older save has no idea to bring back until the next i" {
+  on_machine(() => {
+    write_file(save_path, older_save)
+    game = start()
+    opened = press(game, "", "Case 1 of 5 · 3 experiments left")
+    expect screen.drawn_yard(opened) == yard.Yard {} and opened.contains("worth 30")
+    _ = press(game, "I", "There's no idea to bring back. Press i for one.")
+    idea = press(game, "i", "The notebook's idea")
+    _ = press(game, "X", "Arrange the yard")
+    expect press(game, "I", "The notebook's idea") == idea and idea.contains("worth 30")
+  })
+}
+
 test "the report is there after q, and the best total outlasts its season" {
   on_machine(() => {
     var game = start_afresh()

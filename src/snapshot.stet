@@ -9,7 +9,7 @@ import ./yard { Spot, Yard }
 
 // All that mustn't be lost, however the game stops. The generator is here so that stopping can't
 // draw another next case.
-data Progress { rng: Rng, case: History, season: Season, shows_report: Bool }
+data Progress { rng: Rng, case: History, season: Season, shows_report: Bool, latest_idea: Yard? }
 
 Progress is Bytes
 
@@ -19,6 +19,7 @@ fn Progress.of(state: App) -> Progress {
     case: state.case.history(),
     season: state.season,
     shows_report: state.shows_report,
+    latest_idea: state.latest_idea,
   }
 }
 
@@ -52,6 +53,7 @@ pub fn decode(contents: [u8]) -> App? {
     case: try progress.case.replay(),
     season: progress.season,
     shows_report: progress.shows_report,
+    latest_idea: progress.latest_idea,
     yard: scene,
     cursor,
     lifted,

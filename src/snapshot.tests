@@ -3,13 +3,16 @@ import ./player { keys_to_build, losing_yard, peek_at_answer, press, render }
 import ./ranking { Depth }
 
 // The screen and the saucer's flight aren't kept, nor is anything else that lasts for a key or two.
-fn expect_comes_back(state: App) {
-  back = decode(encode(state)) else panic("it was taken for damaged")
+fn expect_holds(contents: [u8], state: App) {
+  back = decode(contents) else panic("it was taken for damaged")
   expect back.case == state.case and back.season == state.season
+  expect back.latest_idea == state.latest_idea
   expect bytes.encode(back.rng) == bytes.encode(state.rng)
   expect (back.yard, back.cursor, back.lifted) == (state.yard, state.cursor, state.lifted)
   expect back.shows_report == state.shows_report and back.screen is :farmyard
 }
+
+fn expect_comes_back(state: App) { expect_holds(encode(state), state) }
 
 test "whatever the keys, the game comes back as it was" (seed: Int, depth: Depth) {
   var state = App.new(seed, depth), session = ui.Session.new((80, 24)), rng = random.new(seed)
@@ -53,4 +56,18 @@ test "a save that's cut short, added to or changed in any one byte is damaged" {
       expect decode(changed) is none
     }
   }
+}
+
+// The game wrote this before it kept the latest idea, after the keys in the test below.
+const older_save: [u8] = embed "old_saves/second_season.bin"
+
+test "an older save opens with all that it holds" {
+  var state = App.new(7, 1)
+  for _ in 0..6 {
+    _ = press(edit state, "ty{keys_to_build(peek_at_answer(state.case).solution)}\r\rn")
+    if state.shows_report { _ = press(edit state, "n") }
+  }
+
+  _ = press(edit state, "i\riXc {player.right}")
+  expect_holds(older_save, App { ..state, latest_idea: none })
 }
