@@ -28,18 +28,19 @@ table remark(measure: Measure) -> Str {
   :hat       => "a hat is a hat"
 }
 
-const keys = [
+const keys: List<List<(Text, Text)>> = [
   [("arrows", "choose a square"), ("enter", "invite a landing")],
   [("f c 1…", "add or remove a piece"), ("i", "an idea (pay once per landing)")],
-  [("space", "pick up, and put down"), ("tab", "open the notebook")],
+  [("space", "pick up, and put down"), ("I", "the last idea again (free)")],
   [("x X", "clear the square, or yard"), ("t", "go on to the final task")],
+  [("tab", "open the notebook")],
 ]
 
 pub fn show() {
   title = "^(OO)^   THEY GREETED THE COWS FIRST   <=o=•=o=>"
   ui.panel(title, height: :fill, gap: 1, padding: (1, 0), border_style: art.alien, () => {
-    ui.text(story)
     ui.column(() => {
+      ui.text(story)
       for measure in Measure.all {
         most = words.test_title(Test { measure, preference: :most })
         least = words.test_title(Test { measure, preference: :least })
@@ -52,8 +53,8 @@ pub fn show() {
 
     ui.text(points)
     ui.column(() => {
-      for pair in keys {
-        ui.styled_text(pair.flat_map(((key, action)) => [
+      for row in keys {
+        ui.styled_text(row.flat_map(((key, action)) => [
           Run { text: key.pad_end(8), style: art.key },
           Run { text: action.pad_end(29) },
         ]))

@@ -279,6 +279,13 @@ test "the help explains the scoring, and nothing on it is cut off" {
   expect prose.contains("(pay once per landing)") and prose.count("…") == prose.count("f c 1…")
 }
 
+test "the help gives I, and its last row of keys still fits" {
+  var state = App.new(1, 1)
+  help_page = press(edit state, "?")
+  expect help_page.contains("I       the last idea again (free)")
+  expect help_page.contains("tab     open the notebook")
+}
+
 test "the help and the inspector give each prop's real effect" {
   var state = with_empty_yard()
   help_page = press(edit state, "?")
