@@ -67,6 +67,8 @@ const opening_scene = Yard.of([
 ])
 
 pub fn App.new(seed: Int, depth: Depth) -> App {
+  claim result.latest_idea is none
+
   var rng = random.new(seed)
   case = Case.new(edit rng, depth)
   App { rng, case, season: Season.new(depth) }
@@ -86,6 +88,7 @@ pub fn App.next_case(edit self) {
 
   claim @season.best_total == old @season.best_total and @saving == old @saving
   claim @case.stage is :experiments and @case.paid_ideas.is_empty()
+  claim @latest_idea is none
 
   if @season.is_finished() { @season.start_again() }
   case = Case.new(edit @rng, @season.next_depth())
@@ -228,6 +231,13 @@ pub fn App.ask_for_idea(edit self) {
     @case == old @case
   }
 
+  // The yard that's offered is the one to bring back, and asking in vain doesn't lose the last.
+  claim if @notice is some(:suggested(_)) {
+    @latest_idea == @shown_yard()
+  } else {
+    @latest_idea == old @latest_idea
+  }
+
   if @case.experiments_left() == 0 {
     @notice = :refused(:no_experiments_left)
   } else if suggestion.suggest(edit @rng, @case.notebook.fitting) is some(idea) {
@@ -241,6 +251,34 @@ pub fn App.ask_for_idea(edit self) {
 
 // Sets out the latest idea again, unless the landings since have left nothing to learn from it.
 pub fn App.bring_back_idea(edit self) {
+  // It's free. The case, the season, the latest idea and the generator of the next one all stay.
+  claim identical(self, App { ..old self, yard: @yard, lifted: @lifted, notice: @notice })
+
+  // What's set out is exactly the latest idea. It's still no waste, and what's said about it is
+  // true of the rankings that fit now.
+  claim if @notice is some(:suggested(idea)) {
+    @latest_idea == @yard
+      and @yard == idea.scene
+      and @lifted is none
+      and suggestion.disagree_on(@case.notebook.fitting, idea.scene)
+      and suggestion.keeps_promise(@case.notebook.fitting, idea)
+  } else {
+    @yard == old @yard and @lifted == old @lifted
+  }
+
+  // While experiments are left, the idea comes back unless there's none or it would be a waste.
+  claim if @case.stage is :experiments
+      and @case.notebook.landings.size < [3, 5, 7][@case.depth - 1] {
+    match @latest_idea {
+      some(scene) if suggestion.disagree_on(@case.notebook.fitting, scene) =>
+        @notice is some(:suggested(_))
+      some(_) => @notice is some(:idea_is_spent)
+      none => @notice is some(:no_idea_yet)
+    }
+  } else {
+    @notice is some(:refused(:no_experiments_left))
+  }
+
   if @case.experiments_left() == 0 {
     @notice = :refused(:no_experiments_left)
   } else if @latest_idea is some(scene) {
