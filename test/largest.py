@@ -9,7 +9,7 @@ import subprocess
 import termios
 import time
 
-LEFT, RIGHT, DOWN, END = "\x1b[D", "\x1b[C", "\x1b[B", "\x1b[F"
+LEFT, RIGHT, UP, DOWN, END = "\x1b[D", "\x1b[C", "\x1b[A", "\x1b[B", "\x1b[F"
 
 keyboard, terminal = pty.openpty()
 fcntl.ioctl(terminal, termios.TIOCSWINSZ, struct.pack("4H", 24, 80, 0, 0))
@@ -32,7 +32,9 @@ try:
     press("\r", "1,862 of 1,862 rankings fit")
     press("i", "disagree")
     row = RIGHT.join(["f", "g2", "c5", "p1", "s6", "h"]) + LEFT * 5 + DOWN
-    press("X" + row * 4 + "\r", "6 experiments left")
+    press("X" + row * 4, "secret")
+    press("I", "disagree")
+    press("X" + UP * 3 + row * 4 + "\r", "6 experiments left")
     press("\t" + RIGHT + END, "F4 hen")
     press("qy", "\x1b[?1049l")  # This gives the terminal's own screen back.
     assert game.wait(20) == 0
