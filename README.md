@@ -20,6 +20,7 @@ It needs a UTF-8 terminal of at least 80 by 24.
 | `x`, `X` | Clear the square, or the whole yard |
 | Enter | Invite a landing |
 | `i` | Replace the yard with the notebook's idea for an experiment, which costs points |
+| `I` | Bring back the last idea that `i` gave in this case, for free |
 | Tab | Open the notebook: the rankings that still fit, and each landing's measurements |
 | `t` | Go on to the final task |
 | `n`, `a` | After the reveal: go on to the next case or the report, or see a solution if you lost |
@@ -45,6 +46,8 @@ A win is *sure* if every ranking that fitted just before the final landing would
 alone in your yard. It scores 20 for each test that the case allows, plus 5 for each unused
 experiment, less 5 for each idea paid for. Any other win is *lucky*, and scores 5. A loss scores 0.
 You pay when `i` sets an idea out, and further ideas cost nothing more until the next landing.
+`I` sets the latest idea out again for free, even after landings, with figures for the rankings that
+fit now. If those all agree about it, as they do once you've landed on it, `I` says so instead.
 
 ## The save
 The game saves each landing, idea, collection and new case before it shows it, and saves the yard
@@ -72,6 +75,11 @@ The proofs stop at the game's state. None of them is about the keys, the disk or
   tell every two rankings apart is tested in full. It's only tested that an idea has the two
   creatures that a landing needs, that its "at most" is no higher than it has to be, and that it
   counts the ways to disagree rightly.
+- **Bringing an idea back** leaves the case, the season and the draw of the next idea as they were,
+  so it changes no points, experiments or notebook. A case starts with no idea, each one that's
+  given is remembered, and what comes back is exactly the remembered yard. It comes back just when
+  an experiment is left and the fitting rankings disagree about it. That no other key changes what's
+  remembered is only tested, and so is keeping it in the save.
 - **Experiments.** A case allows 3, 5 or 7. While any are left, a yard is accepted just when it's
   new and has at least two creatures.
 - **The verdict.** The final landing is accepted just when the yard has the same count of each piece
@@ -106,9 +114,10 @@ history that was saved. It's proved that only one case can have that history.
   with different secrets and the same collection are played with the same keys, and have to look
   the same until the final landing is over.
 - That the reveal comes straight after the final flight, whichever key hurries it.
-- All of saving: that a game comes back as it was, that a save with any one byte changed is refused,
-  and that practice leaves it alone. The real `main` runs on a simulated machine with kills,
-  signals, power cuts, a failing disk and second copies, and the built program is killed too.
+- All of saving: that a game comes back as it was, that older saves still open, that a save with any
+  one byte changed is refused, and that practice leaves it alone. The real `main` runs on a
+  simulated machine with kills, signals, power cuts, a failing disk and second copies, and the built
+  program is killed too.
 - That each test's title says whom it picks, and that the secret is drawn evenly.
 - That a task can be lost, and that luck seldom wins one. The game judges a task from 80 random
   yards, so on rare occasions it gives one that luck wins more often than not.
@@ -126,6 +135,7 @@ history that was saved. It's proved that only one case can have that history.
 | yard_view, notebook_view, report_view, help_view, art, words | The screens, their pictures and their prose |
 
 saved/ records the layout of the save. Run `stet accept` after changing a type that's in it.
+src/old_saves/ has saves that an earlier version wrote, for tests to open.
 
 Tests share model.tests, which is the plain model, player.tests, which presses keys, and
 screen.tests, which reads a screen back.
