@@ -69,6 +69,13 @@ test "whatever the keys, one ranking decides every landing, and the screen is tr
 
     expect state.season.scores == before.season.scores + added
 
+    // The idea that's remembered is the last one that was shown in this case.
+    if shown.contains("The notebook's idea") {
+      expect state.latest_idea == screen.drawn_yard(shown)
+    } else if state.case_number() == before.case_number() {
+      expect state.latest_idea == before.latest_idea
+    }
+
     if state.screen is :farmyard and state.flight is none and state.question is none {
       expect_true_screen(shown, state, answer)
       last_seen = screen.drawn_yard(shown)
