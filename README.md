@@ -60,43 +60,43 @@ If saving fails, play goes on, and the top right corner says "Season not saved" 
 With `--tests` or `--seed` the season is practice. It has no best total, and doesn't use the save.
 
 ## What's proved
-The proofs stop at the game's state. None of them is about the keys, the disk or what's drawn.
+The proofs are about the game's state while it's running. The keys, the screens and saving are only
+tested. So it isn't proved that a key does its own job and nothing else, that the aliens land on the
+yard that you see, or that anything below survives a restart. Counting a yard's pieces and creatures
+is only tested too.
 - **The greeting.** Every creature in the yard is measured once, as described above. The aliens
   greet exactly those whom nobody outranks, and that's somebody whenever the yard has a creature.
   The table of legs and weights is only tested, and so is which measurement each test reads.
-- **One ranking.** A case keeps one ranking and one task, and every landing in its notebook went by
-  that ranking. That the interface keeps the same case until it's closed is only tested.
-- **The notebook** keeps exactly the candidates that fit every landing, counts them rightly by their
-  first test, and never crosses out the true one. That the candidates are all of the rankings, once
-  each, is tested in full.
-- **Ideas.** Rankings that still fit disagree about any idea that's set out, so landing on it rules
-  out at least one, and leaves no more than the idea says. There's an idea whenever the fitting
-  rankings disagree about one of 400 reserve yards, and an experiment is left. That those yards
-  tell every two rankings apart is tested in full. It's only tested that an idea has the two
-  creatures that a landing needs, that its "at most" is no higher than it has to be, and that it
-  counts the ways to disagree rightly.
-- **Bringing an idea back** leaves the case, the season and the draw of the next idea as they were,
-  so it changes no points, experiments or notebook. A case starts with no idea, each one that's
-  given is remembered, and what comes back is exactly the remembered yard. It comes back just when
-  an experiment is left and the fitting rankings disagree about it. That no other key changes what's
-  remembered is only tested, and so is keeping it in the save.
-- **Experiments.** A case allows 3, 5 or 7. While any are left, a yard is accepted just when it's
-  new and has at least two creatures.
-- **The verdict.** The final landing is accepted just when the yard has the same count of each piece
-  as the collection, and it wins just when the aliens greet the farmer alone. Nothing else closes a
-  case, and nothing reopens one. Counting the pieces and creatures in a yard is only tested.
-- **The secret.** A case gives its answer or its score only once it's won or lost. Until then, a
-  greeting that's handed to the yard's screen is always one from the notebook, and what a sure win
-  is worth goes only by the tests allowed, the experiments used and the ideas paid for. That the
-  ranking doesn't get out some other way is only tested, and the save does hold it.
-- **Points.** Asking for an idea is charged just when one is set out and none has been paid for
-  since the last landing, and no charge is refunded. The "2 of 3" counts the rankings that fitted
-  before the final landing, and a win is sure just when it would have won under all of them. A case
-  scores as described above, so a win is worth from 5 to 95.
-- **The season.** The landing that closes a case adds its score once, and no other landing changes
-  the season. No score is changed or dropped until the season is over, and the total is their sum.
-  The best total becomes the higher of itself and the total at the fifth score, and never falls.
-  That the keys reach the season only in those ways, and each case's level, are only tested.
+- **One ranking.** A case keeps one ranking and one final task, and every landing in its notebook
+  went by that ranking. That you stay in the same case until it's won or lost is only tested.
+- **The notebook** crosses out exactly the rankings that don't fit some landing, so it never crosses
+  out the true one. It counts the rest rightly by their first test. That it starts with every
+  possible ranking, once each, is tested in full.
+- **Ideas.** Landing on an idea rules out at least one ranking, and leaves no more than its "at most"
+  says. While an experiment is left, there's an idea if any of 400 built-in yards could tell you
+  more. That those yards tell every two rankings apart is tested in full. It's only tested that an
+  idea has the two creatures that a landing needs, and that both of its figures are exact.
+- **Bringing an idea back** doesn't change your points, your experiments, the notebook or the next
+  idea. A case starts with no idea. Each new one is remembered in place of the last, and exactly that
+  yard comes back. It does so just when an experiment is left and the rankings that still fit
+  disagree about it. That nothing else changes the remembered yard is only tested.
+- **Experiments.** A case allows 3, 5 or 7, for one, two or three tests. While any are left, the
+  aliens accept a yard just when it's new to this case and has at least two creatures.
+- **The verdict.** The final yard is accepted just when it has exactly the collection's pieces, and
+  it wins just when the aliens greet the farmer alone. Nothing else wins or loses a case, and the
+  verdict never changes.
+- **The secret.** A case's ranking, solution and score are revealed only once it's won or lost.
+  Until then, the yard's screen is given only greetings from the notebook, and what a sure win is
+  worth doesn't depend on the ranking. That the ranking doesn't get out some other way is only
+  tested, and the save does hold it.
+- **Points.** You pay for an idea just when you're given one and haven't paid since the last
+  landing, and there are no refunds. Wins are judged sure or lucky, and scored, as described above,
+  so a win is worth from 5 to 95. The reveal's odds are right: "2 of 3 rankings" means that three
+  fitted just before the final landing, and that your yard would have won under two.
+- **The season.** A case's final landing adds its score once, and no other landing changes the
+  season. No score is changed or dropped until the season is over, and the total is their sum. At
+  the fifth score, the total becomes the best total if it's the highest so far. The best total
+  never falls. That each win allows one more test is only tested.
 
 ## What's checked at run time
 A task is made from one of its own solutions, which is checked against the ranking as each case
