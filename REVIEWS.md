@@ -54,3 +54,40 @@ All of it was in the built program, on a pseudo-terminal.
   presses each of `i` and `I` took about 2 seconds.
 - README.md's gap about luck. Over 300 seeds, random yards won 12% of the time, and 42% in the
   easiest task.
+
+## 2027-01-08, at 90d39d4
+No new bug was found. The code hasn't changed since the review above, so its two bugs still stand.
+
+### For the owner to decide
+- **A second `n` throws the season's report away.** At the fifth reveal, press `n` twice, as a
+  double tap would. The first opens the report, and the second starts a new season without asking.
+  No key brings the report back, and the best total isn't shown again for five more cases. README.md
+  gives these keys.
+- **"Season not saved" never says why.** A full disk, a read-only one and one that refuses locks all
+  look the same, and nothing is printed at the exit. If locks are refused, the game opens the save
+  but never writes it, though the folder is writable. I injected these errors with strace.
+- **"Quit?" goes on saying "This season won't be saved" after it has been saved.** Make saving fail,
+  land, and press `q`. Mend the disk, and wait two seconds. The corner's warning goes, but the
+  question stays as it was. After `y` the season is there, so nothing is lost.
+- **Opening an older save is enough to shut the older game out.** Start today's game on a save from
+  3accc27, and press only `q`. The older game then calls the save "damaged", though today's opens it.
+  The ticket doesn't ask for a way back, but that word could lead a player to remove a good save.
+
+### What was tried
+All of it was in the built program, on a pseudo-terminal.
+- **Against a build from before `I`** (3accc27). With 24 seeds, six cases each, and `I` pressed only
+  in today's game, all 1,116 pairs of screens matched. So did 136 saves that the older game wrote,
+  from every stage, including a lifted square, the report and a second season. Wherever an experiment
+  was left, `I` said that there was no idea to bring back.
+- **Faults inside a save.** Failing writes, syncs, renames and locks each gave "Season not saved",
+  and left a save that opened. Kills at both syncs and at the rename, and SIGTERM during a sync of up
+  to 4 seconds, took back nothing that had been shown. The next save removed the temporary file.
+- **Where the save is.** A linked folder that's away at the start and comes back, and a second copy
+  that's started after the folder is removed: neither save was overwritten. Hard and dangling links,
+  a deleted working folder, odd values of `HOME` and a file of 200 MB did no harm. A relative
+  `XDG_STATE_HOME` is taken from the working folder. A named pipe as the save waits until Ctrl-C.
+- **The terminal.** Closing it in play, in a flight and under a question, leaving its output unread,
+  holding Enter, the keypad's Enter, and shrinking it under a question and in the final flight.
+- **Long play.** Some 84,000 random keys, with resizes, through whole seasons gave no panic, and no
+  line was cut short with an ellipsis at 80 by 24. After 200 cases in one sitting it used under 6 MB.
+- **A final yard that had also been an experiment** was accepted, and its reveal survived a kill.
