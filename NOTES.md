@@ -1,10 +1,7 @@
 # Notes
 
 ## Open questions
-- **Should `I` bring back an idea that can't teach anything any more?** After a landing on the idea,
-  or sometimes on another yard, the rankings that still fit all agree about it. `I` is meant to work
-  after landings, but offering that yard would break rule 5 and SPEC.md. So here `I` says that the
-  idea can't tell you more, and leaves the yard alone. It could instead set it out with a warning.
+None.
 
 ## Rules that must always hold
 1. The aliens greet whoever their ranking puts first, and somebody is always greeted.
