@@ -1,11 +1,12 @@
 #!/usr/bin/env python3
-"""Kills the built program and starts it again, with a real disk and real locks."""
+"""Kills the built program and starts it again, with a real disk, locks, links and pipes."""
 import fcntl
 import os
 import pathlib
 import pty
 import select
 import shutil
+import stat
 import struct
 import subprocess
 import tempfile
@@ -15,12 +16,12 @@ games = []
 
 
 class Game:
-    def __init__(self, **variables):
+    def __init__(self, *options, **variables):
         self.keyboard, terminal = pty.openpty()
         fcntl.ioctl(terminal, termios.TIOCSWINSZ, struct.pack("4H", 24, 80, 0, 0))
         environment = {"TERM": "xterm", **{name: str(value) for name, value in variables.items()}}
         self.process = subprocess.Popen(
-            [os.environ["PROGRAM"]],
+            [os.environ["PROGRAM"], *options],
             stdin=terminal, stdout=terminal, stderr=subprocess.PIPE, env=environment,
         )
         games.append(self)
@@ -42,8 +43,8 @@ class Game:
         self.press(keys, "\x1b[?1049l")  # This gives the terminal's own screen back.
         assert self.process.wait(20) == 0 and self.process.stderr.read() == b""
 
-    def expect_refusal(self, save, reason):
-        assert self.process.wait(20) == 1
+    def expect_refusal(self, save, reason, seconds=20):
+        assert self.process.wait(seconds) == 1
         said = self.process.stderr.read().decode()
         assert str(save) in said and reason in said, said
 
@@ -93,8 +94,72 @@ def folder_comes_and_goes(home):
     assert files_in(home) == ["state/cows/season"]
 
 
+def after_a_landing(state):
+    game = Game(XDG_STATE_HOME=state)
+    game.press("", "THEY GREETED THE COWS FIRST")
+    game.press("\r\r\r", "2 experiments left")
+    return game
+
+
+def not_a_file_at_the_start(state):
+    save = state / "cows/season"
+    save.parent.mkdir()
+    os.mkfifo(state / "cows/pipe")
+    for make in [
+        lambda: os.mkfifo(save),
+        lambda: save.symlink_to("pipe"),
+        lambda: os.mknod(save, stat.S_IFSOCK | 0o600),
+        save.mkdir,
+    ]:
+        save.unlink(missing_ok=True)
+        make()
+        before = save.lstat().st_mode
+        Game(XDG_STATE_HOME=state).expect_refusal(save, "it can't be read (", seconds=2)
+        practice = Game("--seed", "7", XDG_STATE_HOME=state)
+        practice.press("", "THEY GREETED THE COWS FIRST")
+        practice.press("\r\r\r", "They greeted")
+        practice.quit("qy")
+        assert save.lstat().st_mode == before
+
+
+def pipe_during_play(state):
+    save = state / "cows/season"
+    for has_new_folder in [False, True]:
+        game = after_a_landing(state)
+        save.unlink()
+        if has_new_folder:
+            save.parent.rmdir()
+            save.parent.mkdir()
+        os.mkfifo(save)
+        game.press("b\r\r", "Season not saved")
+        game.press("q", "Quit?")
+        game.quit("y")
+        assert save.is_fifo()
+        save.unlink()
+
+
+def links_are_followed(state):
+    """The folder is a link, and so is the save, which at first leads to nothing."""
+    save = state / "cows/season"
+    (state / "elsewhere").mkdir()
+    save.parent.symlink_to("elsewhere")
+    save.symlink_to("kept")
+    after_a_landing(state).quit()
+    game = Game(XDG_STATE_HOME=state)
+    game.press("", "2 experiments left")
+    game.quit("b\r\rq")
+    Game(XDG_STATE_HOME=state).press("", "1 experiment left")
+    assert save.is_symlink() and (state / "elsewhere/kept").is_file()
+
+
 try:
-    for check in [kills_and_refusals, folder_comes_and_goes]:
+    for check in [
+        kills_and_refusals,
+        folder_comes_and_goes,
+        links_are_followed,
+        not_a_file_at_the_start,
+        pipe_during_play,
+    ]:
         with tempfile.TemporaryDirectory() as folder:
             check(pathlib.Path(folder))
 finally:
