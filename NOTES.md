@@ -1,7 +1,8 @@
 # Notes
 
 ## Open questions
-None.
+- **Is a link to nothing unreadable?** It isn't a link to an ordinary file, but it's one of the links
+  that have to go on working. So here it counts as no save, and the game saves where it leads.
 
 ## Rules that must always hold
 1. The aliens greet whoever their ranking puts first, and somebody is always greeted.
@@ -54,6 +55,7 @@ None.
   writes the save.
 - A landing counts when the saucer touches down. A kill during the flight leaves it untried.
 - The game doesn't start if its save is unreadable or damaged, or another copy is using it.
+  Anything but an ordinary file, or a link to one, is unreadable, and never holds the game up.
 - The game never replaces a save that it hasn't read. If one turns up in a game that started without
   it, the season that's being played stays unsaved.
 - After a save fails, play goes on, and the game tries again every two seconds and at each change.

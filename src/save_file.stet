@@ -1,4 +1,5 @@
 // The file that keeps the season between sittings. No other module touches the disk.
+import file_details
 import io
 import settings
 import system
@@ -53,8 +54,13 @@ pub fn SaveFile.locate() -> SaveFile? {
 
 pub fn SaveFile.path(self) -> Path { "{@folder}/season" }
 
+// Fails for anything but an ordinary file. `io.read` would wait for ever on a named pipe.
 fn SaveFile.read(self) -> List<u8>? {
-  io.read(@path()) catch io.Error { reason: :missing, .. } { none }
+  file = file_details.open_regular_file(@path()) catch io.Error { reason: :missing, .. } {
+    return none
+  }
+
+  file.read_all()
 }
 
 // Makes the folder if need be, and locks it.
