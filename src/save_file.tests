@@ -382,3 +382,81 @@ test "a stop at any moment keeps all that has been shown" (delay: u8) {
     expect not drawn.contains("The rule") or kept.stage is :lost
   })
 }
+
+// Starts with no save, and lands on the opening yard.
+fn after_a_landing() -> HostProcess {
+  game = start_afresh()
+  _ = press(game, "\r\r", "2 experiments left")
+  game
+}
+
+// Returns a save at the report of a season whose total is 25.
+fn finished_save() -> List<u8> {
+  var state = App.new(1, 1)
+  for _ in 0..5 {
+    _ = player.press(edit state, "ty{keys_to_build(peek_at_answer(state.case).solution)}\r\rn")
+  }
+
+  snapshot.encode(state)
+}
+
+type Arrival = copied | renamed
+
+fn put_in_place(contents: [u8], arrival: Arrival) {
+  match arrival {
+    :copied => write_file(save_path, contents)
+    :renamed => {
+      write_file("incoming", contents)
+      scenarios.main_host().run_function(() => {
+        io.rename("incoming", "state/cows/season") catch e { panic("{e}") }
+      })
+    }
+  }
+}
+
+test "a backup that's restored during play is kept, and q asks" {
+  backup = finished_save()
+  arrival = each(Arrival.all)
+  keys = each(right, "b\r\r")
+  on_machine(() => {
+    game = after_a_landing()
+    put_in_place(backup, arrival)
+    expect press(game, "{keys}q", "Quit?").contains("Season not saved")
+    game.type_text("y")
+    expect game.wait_for_exit(5s) == 0 and saved_bytes() == backup
+    expect screen.report(press(start(), "", "Best total"))[10..] == ["Total 25", "Best total 25"]
+  })
+}
+
+test "Ctrl-C keeps a restored backup too, and doesn't ask" {
+  backup = finished_save()
+  on_machine(() => {
+    game = after_a_landing()
+    put_in_place(backup, :copied)
+    game.type_text("{right}\x03")
+    expect game.wait_for_exit(5s) == 130 and saved_bytes() == backup
+  })
+}
+
+test "saving resumes by itself once another file is moved away" {
+  on_machine(() => {
+    game = after_a_landing()
+    write_file(save_path, "junk")
+    expect press(game, "b\r", "1 experiment left").contains("Season not saved")
+    expect saved_bytes() == "junk".bytes
+    scenarios.remove_file(save_path)
+    wait(3s)
+    expect not shown(game).contains("not saved")
+    _ = press(restart(game, :kill), "", "1 experiment left")
+  })
+}
+
+test "the game's own save can be put back" {
+  on_machine(() => {
+    game = after_a_landing()
+    put_in_place(saved_bytes(), :renamed)
+    expect not press(game, "b\r", "1 experiment left").contains("not saved")
+    quit(game)
+    _ = press(start(), "", "1 experiment left")
+  })
+}
