@@ -2,6 +2,7 @@
 //
 // They Greeted the Cows First: a game about finding out how aliens decide who is in charge.
 import cli
+import file_changes
 import io
 import screen_io { ScreenIo }
 import terminal
@@ -10,6 +11,14 @@ import ./app { App, Occasion }
 import ./ranking { Depth }
 import ./save_file { SaveFile }
 import ./view
+
+// The game may make and lock its folder. Its only other way to change the disk is a call that checks
+// what it's about to replace.
+claim never uses files except [
+  files.read,
+  SaveFile.lock_folder,
+  file_changes.Snapshot.replace_if_unchanged,
+]
 
 // Arrange a farmyard to find out how visiting aliens decide who is in charge.
 data Options {

@@ -460,3 +460,108 @@ test "the game's own save can be put back" {
     _ = press(start(), "", "1 experiment left")
   })
 }
+
+// Files that the game has to leave alone. Most of them are nearly its own save.
+type OtherFile = empty | cut_short | added_to | one_bit_off | earlier_save | other_season
+
+// At the second sync, the new file is in place although its save fails.
+table Failure | fault: scenarios.DiskFault {
+  no_room     | :full
+  first_sync  | :error
+  second_sync | :error_after(1)
+}
+
+type Step =
+  | arrange
+  | ask_for_idea(Failure?)
+  | land(Failure?)
+  | wait_for_retry(Failure?)
+  | put(OtherFile, Arrival)
+  | put_back
+  | remove_save
+  | remove_folder
+
+type Steps = List<Step> where it.size <= 8
+
+fn play_for(game: HostProcess, keys: Str, time: Duration, failure: Failure?) {
+  scenarios.set_disk_fault(failure?.fault else :ok, optional: true)
+  game.type_text(keys)
+  wait(time)
+  scenarios.set_disk_fault(:ok)
+}
+
+// Makes a landing and takes the steps, expecting the game never to change another's file. Returns
+// the game, and any such file that's still in the save's place.
+fn play_among_others(steps: [Step]) -> (HostProcess, List<u8>?) {
+  game = start_seed_14()
+  earlier = saved_bytes()
+  _ = press(game, "\r\r", "2 experiments left")
+  own = saved_bytes()
+  var other: List<u8>? = none
+  for step in steps {
+    match step {
+      :arrange => play_for(game, "w{down}", 100ms, none)
+      :ask_for_idea(failure) => play_for(game, "i", 100ms, failure)
+      :land(failure) => play_for(game, "{right}b\r\r", 100ms, failure)
+      :wait_for_retry(failure) => play_for(game, "", 2s, failure)
+      :put(file, arrival) => {
+        contents: List<u8> = match file {
+          :empty => []
+          :cut_short => own[..own.size - 1]
+          :added_to => concat([own, "\n"])
+          :one_bit_off => concat([own[..own.size - 1], [own[own.size - 1] ^ 1]])
+          :earlier_save => earlier
+          :other_season => older_save
+        }
+
+        put_in_place(contents, arrival)
+        other = contents
+      }
+      :put_back => if read_file_bytes(save_path) is some(same) { put_in_place(same, :renamed) }
+      :remove_save => scenarios.remove_file(save_path)
+      :remove_folder => remove_folder()
+    }
+
+    if step is :remove_save | :remove_folder { other = none }
+    expect other is none or read_file_bytes(save_path) == other
+  }
+
+  (game, other)
+}
+
+fn remove_folder() {
+  scenarios.main_host().run_function(() => {
+    io.remove_tree("state/cows") catch e { panic("{e}") }
+  })
+}
+
+test "whatever happens to the save, the game replaces its own file and no other" (steps: Steps) {
+  on_machine(() => {
+    (game, other) = play_among_others(steps)
+    game.type_text("ty")
+    wait(3s)
+    expect shown(game).contains("Season not saved") == (other is not none)
+    if other is some(contents) {
+      expect saved_bytes() == contents
+    } else {
+      _ = press(restart(game, :power_cut), "", "The final task")
+    }
+  })
+}
+
+test "a file that turns up while a save waits for the disk is kept" {
+  delay = each(250ms, 750ms)  // A save has two syncs.
+  is_missing = each(false, true)
+  arrival = each(Arrival.all)
+  on_machine(() => {
+    game = after_a_landing()
+    if is_missing { scenarios.remove_file(save_path) }
+    scenarios.set_disk_fault(:slow(500ms))
+    game.type_text("b\r\r")
+    wait(delay)
+    put_in_place("junk", arrival)
+    _ = press(game, "", "1 experiment left")
+    expect press(game, "ty", "The final task").contains("Season not saved")
+    expect saved_bytes() == "junk".bytes
+  })
+}
