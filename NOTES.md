@@ -19,6 +19,7 @@
 10. No score or total tells me anything about the ranking before its reveal.
 11. A yard that's brought back is exactly the one that `i` last gave me in this case.
 12. Pressing `I` never changes my points, my experiments or the notebook.
+13. The game never replaces a save that it hasn't itself read or written, whenever that turned up.
 
 ## Other rules that a player would notice
 - Creatures that the tests leave tied are greeted together, and the farmer has to win alone.
@@ -56,8 +57,6 @@
 - A landing counts when the saucer touches down. A kill during the flight leaves it untried.
 - The game doesn't start if its save is unreadable or damaged, or another copy is using it.
   Anything but an ordinary file, or a link to one, is unreadable, and never holds the game up.
-- The game never replaces a save that it hasn't read. If one turns up in a game that started without
-  it, the season that's being played stays unsaved.
 - After a save fails, play goes on, and the game tries again every two seconds and at each change.
 - `q` saves the yard too, and doesn't ask if that works. If it fails, or in practice, `q` asks first
   if an unfinished season has any landing.

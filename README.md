@@ -57,6 +57,12 @@ when you quit. The file is `cows/season`, under `$XDG_STATE_HOME` if that's set,
 If the file is unreadable or damaged, or another copy is using it, the game says so and exits with 1.
 If saving fails, play goes on, and the top right corner says "Season not saved" until a save works.
 
+The game replaces the file only if it's byte for byte what the game last read or wrote, even in a
+save that then failed. Anything else that turns up there, such as a backup that you restore, is left
+alone, and the season that you're playing isn't saved until you move it away. There's one limit. The
+game looks for the last time just before it puts its new file in place, so a change in that very
+instant isn't noticed, and is overwritten.
+
 With `--tests` or `--seed` the season is practice. It has no best total, and doesn't use the save.
 
 ## What's proved

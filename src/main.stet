@@ -12,8 +12,8 @@ import ./ranking { Depth }
 import ./save_file { SaveFile }
 import ./view
 
-// The game may make and lock its folder. Its only other way to change the disk is a call that checks
-// what it's about to replace.
+// The game may make and lock its folder. Its only other way to change the disk is a call that
+// checks what it's about to replace.
 claim never uses files except [
   files.read,
   SaveFile.lock_folder,

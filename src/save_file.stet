@@ -1,4 +1,5 @@
 // The file that keeps the season between sittings. No other module touches the disk.
+import file_changes
 import file_details
 import io
 import settings
@@ -10,6 +11,8 @@ pub type SaveFile {
   folder: Path,
   // What the file held when this copy last read or wrote it.
   contents: List<u8>? = none,
+  // What this copy was writing when a save last failed. The file may hold that instead.
+  unconfirmed: List<u8>? = none,
   // The progress that this copy last tried to save.
   last_tried: List<u8>? = none,
 }
@@ -55,12 +58,12 @@ pub fn SaveFile.locate() -> SaveFile? {
 pub fn SaveFile.path(self) -> Path { "{@folder}/season" }
 
 // Fails for anything but an ordinary file. `io.read` would wait for ever on a named pipe.
-fn SaveFile.read(self) -> List<u8>? {
+fn SaveFile.read(self, max_bytes: Int = system.no_limit) -> List<u8>? {
   file = file_details.open_regular_file(@path()) catch io.Error { reason: :missing, .. } {
     return none
   }
 
-  file.read_all()
+  file.read_all(max_bytes)
 }
 
 // Makes the folder if need be, and locks it.
@@ -89,16 +92,34 @@ pub fn SaveFile.open(edit self) -> App? fails Trouble {
 // Returns whether this copy has the lock on the folder that's there now.
 fn SaveFile.is_locked(self) -> Bool { io.stat(@folder) is some(found) and Locks.has_lock_on(found) }
 
-fn SaveFile.write(edit self, take contents: List<u8>) {
-  if not @is_locked() {
-    // Another copy may have saved a season while this one had no lock, and that mustn't be lost.
-    lock = @lock_folder()
-    if @read() is some(found) and found != @contents { fail io.error(@path(), :changed) }
-    Locks.keep(lock)
+fn SaveFile.may_replace(self, found: List<u8>?) -> Bool {
+  found is none or found == @contents or found == @unconfirmed
+}
+
+// Fails, and leaves the file alone, unless it's missing or is what this copy last read or wrote.
+fn SaveFile.write(edit self, contents: List<u8>) {
+  // It never agrees to replace anything else, and never takes anything else for its own.
+  claim before file_changes.Snapshot.replace_if_unchanged(expected, _, _, _) {
+    (old self).may_replace(expected.bytes)
   }
 
-  io.save(@path(), contents)
-  @contents = contents
+  claim every held: List<u8> {
+    if @may_replace(held) { (old self).may_replace(held) or held == contents }
+  }
+
+  new_lock = if @is_locked() { none } else { @lock_folder() }
+
+  // A longer file isn't this copy's, and reading all of it could hold the game up.
+  found = @read(max_bytes: max(@contents?.size else 0, @unconfirmed?.size else 0))
+  if not @may_replace(found) { fail io.error(@path(), :changed) }
+
+  // This comes after the check, so that another copy can still open a save that this one can't use.
+  if take new_lock is some(lock) { Locks.keep(lock) }
+
+  if found is not none { @contents = found }
+  @unconfirmed = contents
+  file_changes.Snapshot { bytes: found }.replace_if_unchanged(@path(), contents)
+  @contents = @unconfirmed.take()
 }
 
 // Saves the game, and notes in it whether that worked.

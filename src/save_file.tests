@@ -408,6 +408,7 @@ fn put_in_place(contents: [u8], arrival: Arrival) {
     :renamed => {
       write_file("incoming", contents)
       scenarios.main_host().run_function(() => {
+        io.make_folders("state/cows") catch e { panic("{e}") }
         io.rename("incoming", "state/cows/season") catch e { panic("{e}") }
       })
     }
@@ -458,6 +459,32 @@ test "the game's own save can be put back" {
     expect not press(game, "b\r", "1 experiment left").contains("not saved")
     quit(game)
     _ = press(start(), "", "1 experiment left")
+  })
+}
+
+test "a file that's left by a failed save is still the game's own, even after more failures" {
+  on_machine(() => {
+    game = after_a_landing()
+    before = saved_bytes()
+    scenarios.set_disk_fault(:error_after(1))
+    expect press(game, "b\r\r", "1 experiment left").contains("Season not saved")
+    left_behind = saved_bytes()
+    expect press(game, "ty", "The final task").contains("Season not saved")
+    expect left_behind != before and saved_bytes() == left_behind
+
+    scenarios.set_disk_fault(:ok)
+    expect becomes_true(3s, () => not shown(game).contains("not saved"))
+    _ = press(restart(game, :power_cut), "", "The final task")
+  })
+}
+
+test "a game that finds another's save in a new folder lets another copy open it" {
+  on_machine(() => {
+    game = after_a_landing()
+    remove_folder()
+    write_file(save_path, older_save)
+    expect press(game, "b\r\r", "1 experiment left").contains("Season not saved")
+    _ = press(start(), "", "3 experiments left")
   })
 }
 

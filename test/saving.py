@@ -138,6 +138,14 @@ def pipe_during_play(state):
         save.unlink()
 
 
+def huge_file_during_play(state):
+    game = after_a_landing(state)
+    os.truncate(state / "cows/season", 1 << 40)  # It's nearly all a hole, so it takes no room.
+    game.press("b\r\r", "Season not saved")
+    game.quit("qy")
+    assert (state / "cows/season").stat().st_size == 1 << 40
+
+
 def links_are_followed(state):
     """The folder is a link, and so is the save, which at first leads to nothing."""
     save = state / "cows/season"
@@ -159,6 +167,7 @@ try:
         links_are_followed,
         not_a_file_at_the_start,
         pipe_during_play,
+        huge_file_during_play,
     ]:
         with tempfile.TemporaryDirectory() as folder:
             check(pathlib.Path(folder))
