@@ -488,6 +488,19 @@ test "a game that finds another's save in a new folder lets another copy open it
   })
 }
 
+test "a folder that was made in a failed save outlasts a power cut once a save works" {
+  syncs = each(0..=3)
+  on_machine(() => {
+    game = after_a_landing()
+    remove_folder()
+    scenarios.set_disk_fault(:error_after(syncs))
+    expect press(game, "b\r\r", "1 experiment left").contains("Season not saved")
+    scenarios.set_disk_fault(:ok)
+    expect becomes_true(3s, () => not shown(game).contains("not saved"))
+    _ = press(restart(game, :power_cut), "", "1 experiment left")
+  })
+}
+
 // Files that the game has to leave alone. Most of them are nearly its own save.
 type OtherFile = empty | cut_short | added_to | one_bit_off | earlier_save | other_season
 
