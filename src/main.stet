@@ -12,11 +12,13 @@ import ./ranking { Depth }
 import ./save_file { SaveFile }
 import ./view
 
-// The game may make and lock its folder. Its only other way to change the disk is a call that
+// The game may make, sync and lock its folder. Its only other way to change the disk is a call that
 // checks what it's about to replace.
 claim never uses files except [
   files.read,
-  SaveFile.lock_folder,
+  io.make_private_folders,
+  io.sync_parent,
+  io.lock,
   file_changes.Snapshot.replace_if_unchanged,
 ]
 

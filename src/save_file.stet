@@ -114,7 +114,10 @@ fn SaveFile.write(edit self, contents: List<u8>) {
   if not @may_replace(found) { fail io.error(@path(), :changed) }
 
   // This comes after the check, so that another copy can still open a save that this one can't use.
-  if take new_lock is some(lock) { Locks.keep(lock) }
+  if take new_lock is some(lock) {
+    io.sync_parent(@folder)  // An earlier save may have made the folder, and failed to sync it.
+    Locks.keep(lock)
+  }
 
   if found is not none { @contents = found }
   @unconfirmed = contents
