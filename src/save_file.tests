@@ -418,7 +418,7 @@ fn put_in_place(contents: [u8], arrival: Arrival) {
 test "a backup that's restored during play is kept, and q asks" {
   backup = finished_save()
   arrival = each(Arrival.all)
-  keys = each(right, "b\r\r")
+  keys = each("", right, "b\r\r")
   on_machine(() => {
     game = after_a_landing()
     put_in_place(backup, arrival)
@@ -603,5 +603,33 @@ test "a file that turns up while a save waits for the disk is kept" {
     _ = press(game, "", "1 experiment left")
     expect press(game, "ty", "The final task").contains("Season not saved")
     expect saved_bytes() == "junk".bytes
+  })
+}
+
+table Exit  | code: Int {
+  by_q      | 0
+  by_ctrl_c | 130
+  by_term   | 143
+  by_hup    | 129
+}
+
+fn tell_to_exit(game: HostProcess, exit: Exit) {
+  match exit {
+    :by_q => game.type_text("q")
+    :by_ctrl_c => game.type_text("\x03")
+    :by_term => game.signal(:term)
+    :by_hup => game.signal(:hup)
+  }
+}
+
+test "a stop saves the season again if the save has gone, though the game hasn't changed" {
+  exit = each(Exit.all)
+  has_folder = each(true, false)
+  on_machine(() => {
+    game = after_a_landing()
+    if has_folder { scenarios.remove_file(save_path) } else { remove_folder() }
+    tell_to_exit(game, exit)
+    expect game.wait_for_exit(5s) == exit.code
+    _ = press(start(), "", "2 experiments left")
   })
 }

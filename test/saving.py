@@ -6,6 +6,7 @@ import pathlib
 import pty
 import select
 import shutil
+import signal
 import stat
 import struct
 import subprocess
@@ -101,6 +102,21 @@ def after_a_landing(state):
     return game
 
 
+def save_has_gone(state):
+    game = after_a_landing(state)
+    for remove in [(state / "cows/season").unlink, lambda: shutil.rmtree(state / "cows")]:
+        for stop, code in [
+            (Game.quit, 0),
+            (lambda game: os.write(game.keyboard, b"\x03"), 130),
+            (lambda game: game.process.terminate(), -signal.SIGTERM),
+        ]:
+            remove()
+            stop(game)
+            assert game.process.wait(20) == code
+            game = Game(XDG_STATE_HOME=state)
+            game.press("", "2 experiments left")
+
+
 def not_a_file_at_the_start(state):
     save = state / "cows/season"
     save.parent.mkdir()
@@ -164,6 +180,7 @@ try:
     for check in [
         kills_and_refusals,
         folder_comes_and_goes,
+        save_has_gone,
         links_are_followed,
         not_a_file_at_the_start,
         pipe_during_play,
