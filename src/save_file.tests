@@ -633,3 +633,31 @@ test "a stop saves the season again if the save has gone, though the game hasn't
     _ = press(start(), "", "2 experiments left")
   })
 }
+
+test "whatever happens to the save, a stop keeps the season if it can, and otherwise q asks" (
+  steps: Steps,
+  exit: Exit,
+  failure: Failure?,
+) {
+  on_machine(() => {
+    (game, other) = play_among_others(steps)
+    before = shown(game)
+    can_save = other is none and failure is none
+    scenarios.set_disk_fault(failure?.fault else :ok, optional: true)
+    tell_to_exit(game, exit)
+    wait(100ms)
+    has_asked = game.exit_code() is none
+    if has_asked {
+      expect exit is :by_q and not can_save and shown(game).contains("Quit?")
+      game.type_text("y")
+    }
+
+    expect game.wait_for_exit(5s) == exit.code
+    expect other is none or read_file_bytes(save_path) == other
+    scenarios.set_disk_fault(:ok)
+    if can_save or (exit is :by_q and not has_asked) {
+      // The top line may have had the warning, and the lines below these a notice.
+      expect other is none and press(start(), "", "Total").lines()[1..20] == before.lines()[1..20]
+    }
+  })
+}
