@@ -20,6 +20,8 @@
 11. A yard that's brought back is exactly the one that `i` last gave me in this case.
 12. Pressing `I` never changes my points, my experiments or the notebook.
 13. The game never replaces a save that it hasn't itself read or written, whenever that turned up.
+14. Outside practice, if `q` quits without asking, the next start has all of my season's landings and
+    scores, and my best total.
 
 ## Other rules that a player would notice
 - Creatures that the tests leave tied are greeted together, and the farmer has to win alone.

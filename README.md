@@ -52,7 +52,8 @@ fit now. If those all agree about it, as they do once you've landed on it, `I` s
 ## The save
 The game saves each landing, idea, collection and new case before it shows it, and saves the yard
 when you quit. The file is `cows/season`, under `$XDG_STATE_HOME` if that's set, or else
-`%LOCALAPPDATA%` or `~/.local/state`. To start over, remove it while the game isn't running.
+`%LOCALAPPDATA%` or `~/.local/state`. To start over, remove it while the game isn't running. If it
+goes during play, `q`, Ctrl-C and SIGTERM all save it again, even if the game hasn't changed.
 
 If the file is unreadable or damaged, or another copy is using it, the game says so and exits with 1.
 If saving fails, play goes on, and the top right corner says "Season not saved" until a save works.

@@ -66,6 +66,11 @@ fn SaveFile.read(self, max_bytes: Int = system.no_limit) -> List<u8>? {
   file.read_all(max_bytes)
 }
 
+// Returns whether the file is known to have these contents now, which it isn't if it can't be read.
+fn SaveFile.holds(self, contents: List<u8>) -> Bool {
+  (@read(max_bytes: contents.size) == contents) catch _ { false }
+}
+
 // Makes the folder if need be, and locks it.
 fn SaveFile.lock_folder(self) -> FolderLock {
   if not io.exists(@folder) { io.make_private_folders(@folder) }
@@ -132,7 +137,7 @@ pub fn SaveFile.save(edit self, edit state: App, occasion: app.Occasion) {
   @last_tried = progress
 
   contents = snapshot.encode(state)
-  if state.saving is :saved and contents == @contents { return }
+  if state.saving is :saved and contents == @contents and @holds(contents) { return }
   state.saving = {
     @write(contents)
     Saving.saved

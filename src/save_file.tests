@@ -363,6 +363,14 @@ test "q asks if the yard can't be saved, and doesn't once it can" {
   })
 }
 
+test "q doesn't ask on a full disk if the save is still there and up to date" {
+  on_machine(() => {
+    game = after_a_landing()
+    scenarios.set_disk_fault(:full, optional: true)
+    quit(game)
+  })
+}
+
 test "a stop at any moment keeps all that has been shown" (delay: u8) {
   stop = each(Stop.all)
   on_machine(() => {
