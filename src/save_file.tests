@@ -669,3 +669,16 @@ test "whatever happens to the save, a stop keeps the season if it can, and other
     }
   })
 }
+
+test "a game that's stopped as it asks about a new season comes back at the report" {
+  stop = each(Stop.all)
+  on_machine(() => {
+    write_file(save_path, finished_save())
+    game = start()
+    report = press(game, "", "Best total")
+    _ = press(game, "n", "Start a new season?")
+    again = restart(game, stop)
+    expect press(again, "", "Best total") == report
+    expect press(again, "ny", "Case 1 of 5").contains("Total 0")
+  })
+}

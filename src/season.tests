@@ -1,7 +1,7 @@
 // These tests play whole seasons from the keyboard.
 import extra/term_ui as ui
 import ./app { App }
-import ./player { keys_to_build, land_on, losing_yard, peek_at_answer, press, render }
+import ./player { escape, keys_to_build, land_on, losing_yard, peek_at_answer, press, render }
 import ./screen
 import ./words
 import ./yard { Kind, Spot, Yard }
@@ -114,6 +114,19 @@ test "the report stays until n, and the help leads back to it" {
   expect press(edit state, "").contains("Case 5 of 5 · Your yard")
   report = press(edit state, "n")
   for keys in ["a", "i", "t", "\r", "\t", "?\r"] { expect press(edit state, keys) == report }
+}
+
+test "n asks before it gives up the report, so a double tap loses nothing" {
+  var state = App { ..lost_season(3), saving: each(app.Saving.all) }
+  asked = press(edit state, "nn")
+  expect asked.contains("Start a new season?")
+  expect asked.contains("This report won't be shown again.")
+
+  var twin = App { ..lost_season(3), saving: state.saving }
+  report = press(edit twin, "n")
+  for keys in ["n", "n{escape}", "n".repeat(20)] { expect press(edit state, keys) == report }
+  shown = press(edit state, "ny")
+  expect shown.contains("Case 1 of 5 · 7 experiments left") and shown.contains("Total 0")
 }
 
 test "q doesn't ask once the season is finished, or before the next one's first landing" {
