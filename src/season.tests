@@ -1,4 +1,5 @@
 // These tests play whole seasons from the keyboard.
+import random
 import extra/term_ui as ui
 import ./app { App }
 import ./player { escape, keys_to_build, land_on, losing_yard, peek_at_answer, press, render }
@@ -127,6 +128,26 @@ test "n asks before it gives up the report, so a double tap loses nothing" {
   for keys in ["n", "n{escape}", "n".repeat(20)] { expect press(edit state, keys) == report }
   shown = press(edit state, "ny")
   expect shown.contains("Case 1 of 5 · 7 experiments left") and shown.contains("Total 0")
+}
+
+test "whatever the keys, a finished season is given up just when y answers the question" (
+  seed: Int,
+) {
+  var state = App { ..lost_season(1), saving: each(app.Saving.all) }
+  var rng = random.new(seed), session = ui.Session.new((80, 24))
+  finished = state.season
+  var shown = render(edit session, edit state)
+  for _ in 0..60 {
+    events = if rng.chance(0.5) { session.active_events() } else { player.every_key }
+    event = events[rng.below(events.size)]
+    is_agreed = shown.contains("Start a new season?") and event == :key(:char('y'), :plain)
+    had_report = state.shows_report
+    session.send_event(event)
+    shown = render(edit session, edit state)
+    expect (state.season != finished) == is_agreed
+    if is_agreed or session.has_quit() { return }
+    expect state.shows_report or not had_report
+  }
 }
 
 test "q doesn't ask once the season is finished, or before the next one's first landing" {

@@ -5,6 +5,7 @@ import ./app { App, Occasion, Question, Saving }
 import ./help_view
 import ./notebook_view
 import ./report_view
+import ./season
 import ./yard
 import ./yard_view { key_for }
 
@@ -18,6 +19,11 @@ const time_between_retries = 2s
 // This runs again after every key or timer, so change the state only inside a handler, such as
 // `if ui.is_pressed(…)` or `if ui.every(…)`.
 pub fn show(edit state: App, save: fn(edit App, Occasion)) {
+  // A season's scores are cleared only in answer to y.
+  claim before season.Season.start_again(_) {
+    last ui.is_pressed(key, _, _) returned true and key == :char('y')
+  }
+
   ui.intercept_keys(event => {
     state.notice = none
     if state.flight is none { return false }
