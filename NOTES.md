@@ -22,6 +22,7 @@
 13. The game never replaces a save that it hasn't itself read or written, whenever that turned up.
 14. Outside practice, if `q` quits without asking, the next start has all of my season's landings and
     scores, and my best total.
+15. A season's report is given up for a new season only when I answer `y`.
 
 ## Other rules that a player would notice
 - Creatures that the tests leave tied are greeted together, and the farmer has to win alone.

@@ -40,7 +40,8 @@ occupant's, and a sack adds 1 to its carrier's weight.
 
 ## Seasons and points
 A season is five cases. It starts at one test, and each win allows one more, up to three. After the
-fifth reveal, `n` shows the report, and `n` again starts a new season.
+fifth reveal, `n` shows the report, and `n` again asks whether to start a new season, since the
+report won't be shown again. `y` goes on, and `n` or Esc goes back.
 
 A win is *sure* if every ranking that fitted just before the final landing would greet the farmer
 alone in your yard. It scores 20 for each test that the case allows, plus 5 for each unused

@@ -18,7 +18,7 @@ pub type Notice =
   | idea_is_spent
 
 // Something that can't be undone, which the player is asked to confirm.
-pub type Question = skip_experiments | quit
+pub type Question = skip_experiments | new_season | quit
 
 pub type Screen = help | farmyard | notebook(page: Size)
 
@@ -78,21 +78,25 @@ pub fn App.case_number(self) -> Size {
   @season.scores.size + if @case.is_closed() { 0 } else { 1 }
 }
 
-// After a season's last case, this starts a new season.
 pub fn App.next_case(edit self) {
-  claim if (old @season.scores).size == 5 {
-    @season.scores.is_empty()
-  } else {
-    @season == old @season
-  }
+  require not @season.is_finished()
+  claim @season == old @season and @saving == old @saving
+  claim @case.stage is :experiments and @case.paid_ideas.is_empty()
+  claim @latest_idea is none
 
+  case = Case.new(edit @rng, @season.next_depth())
+  self = App { rng: @rng, case, season: @season, saving: @saving }
+}
+
+pub fn App.next_season(edit self) {
+  require @season.is_finished()
+  claim @season.scores.is_empty()
   claim @season.best_total == old @season.best_total and @saving == old @saving
   claim @case.stage is :experiments and @case.paid_ideas.is_empty()
   claim @latest_idea is none
 
-  if @season.is_finished() { @season.start_again() }
-  case = Case.new(edit @rng, @season.next_depth())
-  self = App { rng: @rng, case, season: @season, saving: @saving }
+  @season.start_again()
+  @next_case()
 }
 
 pub fn App.has_work_to_lose(self) -> Bool {

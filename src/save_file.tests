@@ -193,7 +193,7 @@ test "the report is there after q, and the best total outlasts its season" {
     quit(game)
     game = start()
     expect press(game, "", "Best total") == report
-    _ = press(game, "n", "Case 1 of 5")
+    _ = press(game, "ny", "Case 1 of 5")
     game = restart(game, :kill)
     for number in 1..=5 {
       _ = press(game, "", "Case {number} of 5")

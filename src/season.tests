@@ -74,7 +74,7 @@ test "a season's report has each case, the total, and the best total so far" {
     "Best total 125",
   ]
 
-  shown = press(edit state, "n")
+  shown = press(edit state, "ny")
   expect shown.contains("Case 1 of 5")
     and screen.standing(shown) == "Total 0 · A sure win is worth 35"
   _ = play(edit state, 1, (edit game) => win_surely(edit game, experiments: 1, ideas: 0))
@@ -95,18 +95,18 @@ fn lost_season(first_depth: Depth) -> App {
 test "a better season takes the best total, and starts at the same level as the first" {
   var state = App { ..lost_season(2), saving: :unsaved }
   expect screen.report(press(edit state, "n"))[10..] == ["Total 0", "Best total 0"]
-  _ = press(edit state, "n")
+  _ = press(edit state, "ny")
   _ = play(edit state, 2, (edit game) => win_surely(edit game, experiments: 1, ideas: 1))
   for _ in 0..4 { _ = play(edit state, 3, lose) }
   expect screen.report(press(edit state, ""))[10..] == ["Total 55", "Best total 55"]
-  expect press(edit state, "n").contains("182 of 182 rankings fit")
+  expect press(edit state, "ny").contains("182 of 182 rankings fit")
 }
 
 test "practice says so on every screen, and has no best total" {
   var state = lost_season(3)
   for keys in ["", "\t", "\t?", "?n"] { expect press(edit state, keys).contains("Practice") }
   expect screen.report(press(edit state, ""))[10..] == ["Total 0"]
-  shown = press(edit state, "n")
+  shown = press(edit state, "ny")
   expect shown.contains("Practice") and shown.contains("1,862 of 1,862 rankings fit")
 }
 
@@ -152,7 +152,7 @@ test "whatever the keys, a finished season is given up just when y answers the q
 
 test "q doesn't ask once the season is finished, or before the next one's first landing" {
   var state = lost_season(1), session = ui.Session.new((80, 24))
-  session.send_keys(each("q", "nq", "nnq"))
+  session.send_keys(each("q", "nq", "nnyq"))
   _ = render(edit session, edit state)
   expect session.has_quit()
 }

@@ -39,8 +39,12 @@ test "it comes back from each stage of a season, and from the start of the next"
   }
 
   expect state.shows_report
-  _ = press(edit state, "n")
-  expect_comes_back(state)
+  for keys in ["n", "y"] {
+    _ = press(edit state, keys)
+    expect_comes_back(state)
+  }
+
+  expect state.season.scores.is_empty()
 }
 
 test "a save that's cut short, added to or changed in any one byte is damaged" {
@@ -65,7 +69,7 @@ test "an older save opens with all that it holds" {
   var state = App.new(7, 1)
   for _ in 0..6 {
     _ = press(edit state, "ty{keys_to_build(peek_at_answer(state.case).solution)}\r\rn")
-    if state.shows_report { _ = press(edit state, "n") }
+    if state.shows_report { _ = press(edit state, "ny") }
   }
 
   _ = press(edit state, "i\riXc {player.right}")

@@ -129,7 +129,7 @@ fn farmyard(edit state: App) {
 
 fn report(edit state: App) {
   report_view.show(state.season, shows_best: state.saving is not :practice)
-  if ui.is_pressed(:char('n'), help: "new season") { state.next_case() }
+  if ui.is_pressed(:char('n'), help: "new season") { state.question = :new_season }
   if ui.is_pressed(:char('?'), help: "help") { state.screen = :help }
 }
 
@@ -137,6 +137,7 @@ fn confirm(edit state: App, question: Question) {
   (title, warning_text) = match question {
     :skip_experiments =>
       ("Go on to the final task?", "You'll give up the experiments that are left.")
+    :new_season => ("Start a new season?", "This report won't be shown again.")
     :quit => ("Quit?", "This season won't be saved.")
   }
 
@@ -145,6 +146,7 @@ fn confirm(edit state: App, question: Question) {
     if ui.is_pressed(:char('y'), help: "yes") {
       match question {
         :skip_experiments => state.begin_final_task()
+        :new_season => state.next_season()
         :quit => ui.quit()
       }
     }
