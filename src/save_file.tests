@@ -68,6 +68,17 @@ fn finish_case(game: HostProcess, final: yard.Yard) -> Text {
   press(game, "ty{keys_to_build(final)}\r\r", "The rule")
 }
 
+// Loses five cases, and returns the report.
+fn lose_season(game: HostProcess) -> Text {
+  for number in 1..=5 {
+    _ = press(game, "", "Case {number} of 5")
+    _ = finish_case(game, losing_yard(saved_answer()))
+    game.type_text("n")
+  }
+
+  press(game, "", "Best total")
+}
+
 test "after q, the game carries on with the same yard, notebook and ideas" {
   on_machine(() => {
     game = start_seed_14()
@@ -195,13 +206,7 @@ test "the report is there after q, and the best total outlasts its season" {
     expect press(game, "", "Best total") == report
     _ = press(game, "ny", "Case 1 of 5")
     game = restart(game, :kill)
-    for number in 1..=5 {
-      _ = press(game, "", "Case {number} of 5")
-      _ = finish_case(game, losing_yard(saved_answer()))
-      game.type_text("n")
-    }
-
-    expect screen.report(press(game, "", "Best total"))[10..] == ["Total 0", "Best total 25"]
+    expect screen.report(lose_season(game))[10..] == ["Total 0", "Best total 25"]
     quit(game)
   })
 }
@@ -297,6 +302,33 @@ test "without a folder the game plays unsaved, and q asks once there's a landing
     _ = press(game, "q", "This season won't be saved.")
     game.type_text("y")
     expect game.wait_for_exit(5s) == 0
+  })
+}
+
+test "q asks before it drops a finished season or a best total that isn't saved" {
+  on_machine(() => {
+    // The folder is there at first, so that the test knows the cases.
+    game = start_seed_14()
+    remove_folder()
+    write_file("state/cows", "This file is in the way.")
+    var twin = App.new(14, 1)
+    for number in 1..=5 {
+      solution = peek_at_answer(twin.case).solution
+      _ = finish_case(game, solution)
+      _ = player.press(edit twin, "ty{keys_to_build(solution)}\r\rn")
+      if number < 5 { _ = press(game, "n", "Case {number + 1} of 5") }
+    }
+
+    for (keys, expected) in [("", "The rule"), ("n", "Best total"), ("ny", "Case 1 of 5")] {
+      before = press(game, keys, expected)
+      _ = press(game, "q", "Quit?")
+      game.type_text("n")
+      expect becomes_true(1s, () => shown(game) == before)
+    }
+
+    scenarios.remove_file("state/cows")
+    quit(game)
+    expect screen.report(lose_season(start()))[10..] == ["Total 0", "Best total 25"]
   })
 }
 

@@ -150,7 +150,7 @@ test "whatever the keys, a finished season is given up just when y answers the q
   }
 }
 
-test "q doesn't ask once the season is finished, or before the next one's first landing" {
+test "in practice, q doesn't ask once the season is finished, or before the next one's first landing" {
   var state = lost_season(1), session = ui.Session.new((80, 24))
   session.send_keys(each("q", "nq", "nnyq"))
   _ = render(edit session, edit state)
