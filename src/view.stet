@@ -80,6 +80,13 @@ fn saving_tag(saving: Saving) {
 }
 
 fn quit_key(edit state: App, save: fn(edit App, Occasion)) {
+  // If the save fails, it never drops a landing, a score or a best total without asking.
+  claim if ui.quit called and state.saving is :unsaved {
+    state.case.notebook.landings.is_empty()
+      and state.season.scores.is_empty()
+      and state.season.best_total is none
+  }
+
   if ui.is_pressed(:char('q'), help: "quit") {
     save(edit state, :now)
     if state.has_work_to_lose() { state.question = :quit } else { ui.quit() }
