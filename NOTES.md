@@ -61,5 +61,6 @@
 - The game doesn't start if its save is unreadable or damaged, or another copy is using it.
   Anything but an ordinary file, or a link to one, is unreadable, and never holds the game up.
 - After a save fails, play goes on, and the game tries again every two seconds and at each change.
-- `q` saves the yard too, and doesn't ask if that works. If it fails, or in practice, `q` asks first
-  if an unfinished season has any landing.
+- `q` saves the yard too, and doesn't ask if that works. If it fails, `q` asks first if the season
+  has any landing, finished or not, or there's a best total. In practice it asks if an unfinished
+  season has any landing. Ctrl-C and signals never ask.

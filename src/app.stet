@@ -101,7 +101,11 @@ pub fn App.next_season(edit self) {
 
 pub fn App.has_work_to_lose(self) -> Bool {
   has_landing = not @season.scores.is_empty() or not @case.notebook.landings.is_empty()
-  @saving is not :saved and has_landing and not @season.is_finished()
+  match @saving {
+    :saved => false
+    :unsaved => has_landing or @season.best_total is not none
+    :practice => has_landing and not @season.is_finished()
+  }
 }
 
 // Returns the yard to draw, in which a lifted square is already at the cursor.
