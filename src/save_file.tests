@@ -646,6 +646,19 @@ test "a file that turns up while a save waits for the disk is kept" {
   })
 }
 
+test "q asks if the save is replaced while it waits for the disk" {
+  delay = each(250ms, 750ms)
+  on_machine(() => {
+    game = after_a_landing()
+    scenarios.set_disk_fault(:slow(500ms))
+    game.type_text("{right}q")
+    wait(delay)
+    write_file(save_path, "junk")
+    _ = press(game, "", "Quit?")
+    expect saved_bytes() == "junk".bytes
+  })
+}
+
 table Exit  | code: Int {
   by_q      | 0
   by_ctrl_c | 130

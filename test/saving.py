@@ -154,6 +154,31 @@ def pipe_during_play(state):
         save.unlink()
 
 
+def pipe_during_a_save(state):
+    """The pipe is put in place as soon as the save's temporary file is seen to have its bytes."""
+    save = state / "cows/season"
+
+    def is_saving():
+        try:
+            return any(path != save and path.stat().st_size for path in save.parent.iterdir())
+        except FileNotFoundError:
+            return False
+
+    game = Game(XDG_STATE_HOME=state)
+    game.press("", "THEY GREETED THE COWS FIRST")
+    game.press("\r", "Case 1 of 5")
+    for _ in range(20):
+        os.mkfifo(state / "pipe")
+        os.write(game.keyboard, b"i")
+        while not is_saving() and not select.select([game.keyboard], [], [], 0)[0]:
+            assert game.process.poll() is None
+        (state / "pipe").rename(save)
+        game.press("", "The notebook's idea")
+        save.unlink()
+        game.press("X", "Arrange")
+    game.quit()
+
+
 def huge_file_during_play(state):
     game = after_a_landing(state)
     os.truncate(state / "cows/season", 1 << 40)  # It's nearly all a hole, so it takes no room.
@@ -184,6 +209,7 @@ try:
         links_are_followed,
         not_a_file_at_the_start,
         pipe_during_play,
+        pipe_during_a_save,
         huge_file_during_play,
     ]:
         with tempfile.TemporaryDirectory() as folder:
