@@ -2,7 +2,6 @@
 //
 // They Greeted the Cows First: a game about finding out how aliens decide who is in charge.
 import cli
-import file_changes
 import io
 import screen_io { ScreenIo }
 import terminal
@@ -19,7 +18,7 @@ claim never uses files except [
   io.make_private_folders,
   io.sync_parent,
   io.lock,
-  file_changes.Snapshot.replace_if_unchanged,
+  SaveFile.replace,
 ]
 
 // Arrange a farmyard to find out how visiting aliens decide who is in charge.

@@ -11,8 +11,6 @@ pub type SaveFile {
   folder: Path,
   // What the file held when this copy last read or wrote it.
   contents: List<u8>? = none,
-  // What this copy was writing when a save last failed. The file may hold that instead.
-  unconfirmed: List<u8>? = none,
   // The progress that this copy last tried to save.
   last_tried: List<u8>? = none,
 }
@@ -57,6 +55,14 @@ pub fn SaveFile.locate() -> SaveFile? {
 
 pub fn SaveFile.path(self) -> Path { "{@folder}/season" }
 
+// If the save is a link, this returns the file that it leads to, which may be in a subfolder.
+fn SaveFile.target(self) -> Path {
+  if io.stat_no_follow(@path())?.kind != :link { return @path() }
+  whole = io.real_path(@path())
+  below = whole.strip_prefix("{io.real_path(@folder)}/") else fail io.error(@path(), :denied)
+  @folder.inside(below) else fail io.error(@path(), :denied)
+}
+
 // Fails for anything but an ordinary file. `io.read` would wait for ever on a named pipe.
 fn SaveFile.read(self, max_bytes: Int = system.no_limit) -> List<u8>? {
   file = file_details.open_regular_file(@path()) catch io.Error { reason: :missing, .. } {
@@ -97,26 +103,34 @@ pub fn SaveFile.open(edit self) -> App? fails Trouble {
 // Returns whether this copy has the lock on the folder that's there now.
 fn SaveFile.is_locked(self) -> Bool { io.stat(@folder) is some(found) and Locks.has_lock_on(found) }
 
-fn SaveFile.may_replace(self, found: List<u8>?) -> Bool {
-  found is none or found == @contents or found == @unconfirmed
+// Fails unless the file is missing, or is what this copy last read or wrote.
+fn SaveFile.check_is_own(self) {
+  // A longer file isn't this copy's, and reading all of it could hold the game up.
+  found = @read(max_bytes: @contents?.size else 0)
+  if found is not none and found != @contents { fail io.error(@path(), :changed) }
 }
 
-// Fails, and leaves the file alone, unless it's missing or is what this copy last read or wrote.
-fn SaveFile.write(edit self, contents: List<u8>) {
-  // It never agrees to replace anything else, and never takes anything else for its own.
-  claim before file_changes.Snapshot.replace_if_unchanged(expected, _, _, _) {
-    (old self).may_replace(expected.bytes)
-  }
+// Puts a new file in place, but doesn't sync its name. The library's `replace_if_unchanged` won't
+// do, since it hangs if a named pipe turns up as it works.
+fn SaveFile.replace(self, contents: [u8]) {
+  file_changes.save_by_writer(@path(), durable: false, (edit writer) => {
+    // The old file goes only if it's still this copy's after the wait for the disk.
+    claim if succeeds {
+      last SaveFile.read(_, _) returned found and (found is none or found == @contents)
+    }
 
-  claim every held: List<u8> {
-    if @may_replace(held) { (old self).may_replace(held) or held == contents }
-  }
+    writer.add(contents)
+    writer.sync()
+    @check_is_own()
+  })
+}
+
+fn SaveFile.write(edit self, contents: List<u8>) {
+  // It never takes another's file for its own.
+  claim @contents == old @contents or @contents == contents
 
   new_lock = if @is_locked() { none } else { @lock_folder() }
-
-  // A longer file isn't this copy's, and reading all of it could hold the game up.
-  found = @read(max_bytes: max(@contents?.size else 0, @unconfirmed?.size else 0))
-  if not @may_replace(found) { fail io.error(@path(), :changed) }
+  @check_is_own()
 
   // This comes after the check, so that another copy can still open a save that this one can't use.
   if take new_lock is some(lock) {
@@ -124,10 +138,16 @@ fn SaveFile.write(edit self, contents: List<u8>) {
     Locks.keep(lock)
   }
 
-  if found is not none { @contents = found }
-  @unconfirmed = contents
-  file_changes.Snapshot { bytes: found }.replace_if_unchanged(@path(), contents)
-  @contents = @unconfirmed.take()
+  @replace(contents) catch e {
+    if @holds(contents) { @contents = contents }  // A failing disk may have done it all the same.
+    fail e
+  }
+
+  @contents = contents
+  io.sync_parent(@target())
+
+  // That wait gave others time to change the file again.
+  if not @holds(contents) { fail io.error(@path(), :changed) }
 }
 
 // Saves the game, and notes in it whether that worked.

@@ -518,6 +518,34 @@ test "a file that's left by a failed save is still the game's own, even after mo
   })
 }
 
+test "whichever call of a save fails, the next one works" {
+  call = each(0..80)
+  on_machine(() => {
+    game = after_a_landing()
+    scenarios.main_host().edit_disk(disk => { disk.failing_calls = [call] })
+    _ = press(game, "b\r\r", "1 experiment left")
+    has_failed = scenarios.main_host().edit_disk(disk => disk.failing_calls.pop() is none)
+    expect call < 79 or not has_failed  // So no call was left out.
+    expect becomes_true(3s, () => not shown(game).contains("not saved"))
+    _ = press(restart(game, :power_cut), "", "1 experiment left")
+  })
+}
+
+test "a save that's a link into a subfolder outlasts a power cut" {
+  on_machine(() => {
+    write_file("state/cows/kept/mine", older_save)
+    scenarios.main_host().run_function(() => {
+      file_details.make_symlink("kept/mine", "state/cows/season") catch e { panic("{e}") }
+      io.sync("state/cows") catch e { panic("{e}") }
+    })
+
+    game = start()
+    _ = press(game, "", "3 experiments left")
+    expect not press(game, "ty", "The final task").contains("not saved")
+    _ = press(restart(game, :power_cut), "", "The final task")
+  })
+}
+
 test "a game that finds another's save in a new folder lets another copy open it" {
   on_machine(() => {
     game = after_a_landing()

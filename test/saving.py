@@ -192,7 +192,7 @@ def links_are_followed(state):
     save = state / "cows/season"
     (state / "elsewhere").mkdir()
     save.parent.symlink_to("elsewhere")
-    save.symlink_to("kept")
+    save.symlink_to("../elsewhere/kept")
     after_a_landing(state).quit()
     game = Game(XDG_STATE_HOME=state)
     game.press("", "2 experiments left")
