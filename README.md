@@ -58,6 +58,7 @@ goes during play, `q`, Ctrl-C and SIGTERM all save it again, even if the game ha
 
 If the file is unreadable or damaged, or another copy is using it, the game says so and exits with 1.
 If saving fails, play goes on, and the top right corner says "Season not saved" until a save works.
+`q` then asks before it drops a landing or a best total.
 
 The game replaces the file only if it's byte for byte what the game last read or wrote, even in a
 save that then failed. Anything else that turns up there, such as a backup that you restore, is left
@@ -68,10 +69,10 @@ instant isn't noticed, and is overwritten.
 With `--tests` or `--seed` the season is practice. It has no best total, and doesn't use the save.
 
 ## What's proved
-The proofs are about the game's state while it's running. The keys, the screens and saving are only
-tested. So it isn't proved that a key does its own job and nothing else, that the aliens land on the
-yard that you see, or that anything below survives a restart. Counting a yard's pieces and creatures
-is only tested too.
+The proofs are about the game's state while it's running. Apart from the last two points below, the
+keys, the screens and saving are only tested. So it isn't proved that a key does its own job and
+nothing else, that the aliens land on the yard that you see, or that anything below survives a
+restart. Counting a yard's pieces and creatures is only tested too.
 - **The greeting.** Every creature in the yard is measured once, as described above. The aliens
   greet exactly those whom nobody outranks, and that's somebody whenever the yard has a creature.
   The table of legs and weights is only tested, and so is which measurement each test reads.
@@ -105,6 +106,13 @@ is only tested too.
   season. No score is changed or dropped until the season is over, and the total is their sum. At
   the fifth score, the total becomes the best total if it's the highest so far. The best total
   never falls. That each win allows one more test is only tested.
+- **Asking first.** A season is started again only straight after a `y`. While the season is marked
+  as not saved, `q` quits without asking only if there's no landing, score or best total. It's only
+  tested that this mark is right, that the questions are shown, and that no other key loses the
+  report.
+- **Other files in the save's place.** One function replaces the save. It goes ahead only if its last
+  look found no file, or the bytes that the game remembers as its own. Writing a save changes those
+  only to what it's writing. Reading the file, and what's remembered at the start, are only tested.
 
 ## What's checked at run time
 A task is made from one of its own solutions, which is checked against the ranking as each case
@@ -124,8 +132,8 @@ history that was saved. It's proved that only one case can have that history.
 - That the reveal comes straight after the final flight, whichever key hurries it.
 - All of saving: that a game comes back as it was, that older saves still open, that a save with any
   one byte changed is refused, and that practice leaves it alone. The real `main` runs on a
-  simulated machine with kills, signals, power cuts, a failing disk and second copies, and the built
-  program is killed too.
+  simulated machine with kills, signals, power cuts, a failing disk and second copies, and with the
+  save replaced or removed at random. The built program is killed too, and given links and pipes.
 - That each test's title says whom it picks, and that the secret is drawn evenly.
 - That a task can be lost, and that luck seldom wins one. The game judges a task from 80 random
   yards, so on rare occasions it gives one that luck wins more often than not.
