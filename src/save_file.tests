@@ -244,6 +244,53 @@ test "practice starts even if the save is damaged" {
   })
 }
 
+test "a bad option is refused, and --help lists both, without making the save's folder" {
+  on_machine(() => {
+    for (arguments, complaint) in [
+      ("--tests 0", "--tests must be 1 to 3"),
+      ("--tests 4", "--tests must be 1 to 3"),
+      ("--seed moo", "--seed has to be an integer"),
+    ] {
+      refused = scenarios.run_command(arguments)
+      expect refused.exit_code == 2 and refused.stderr.contains(complaint)
+    }
+
+    help = scenarios.run_command("--help")
+    expect help.exit_code == 0
+      and help.stdout.contains("--tests")
+      and help.stdout.contains("--seed")
+    scenarios.main_host().run_function(() => {
+      expect not (io.exists("state/cows") catch e { panic("{e}") })
+    })
+  })
+}
+
+test "in a window that has become too small, q still asks and y quits" {
+  on_machine(() => {
+    game = start_afresh("--tests 1 --seed 14")
+    _ = press(game, "\r", "They greeted")
+    game.resize(60, 20)
+    _ = press(game, "", "Please make the window at least 80 by 24. It's 60 by 20.")
+    _ = press(game, "q", "Quit?")
+    game.type_text("y")
+    expect game.wait_for_exit(5s) == 0
+  })
+}
+
+test "a solution isn't remembered as shown, but a shows the same one again" {
+  on_machine(() => {
+    game = start_afresh()
+    own_yard = finish_case(game, losing_yard(saved_answer()))
+    solution = press(game, "a", "One solution")
+    _ = press(game, "\t", "Rankings")
+    quit(game)
+
+    again = start()
+    expect press(again, "", "Your yard") == own_yard
+    expect press(again, "a", "One solution") == solution
+  })
+}
+
 fn expect_refusal(reason: Str) {
   before = read_file_bytes(save_path)
   game = start()

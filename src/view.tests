@@ -3,6 +3,7 @@ import ./player {
   down, escape, keys_to_build, left, losing_yard, peek_at_answer, press, render, right,
 }
 import ./ranking { Depth }
+import ./screen { drawn_yard }
 import ./words
 import ./yard { Yard }
 
@@ -42,6 +43,23 @@ test "Esc puts a lifted square back" {
   var state = with_empty_yard()
   _ = press(edit state, "c {right}{escape}")
   expect state.shown_yard() == Yard.of([(0, :creature(:cow))])
+}
+
+test "a piece's key puts a lifted square down first" {
+  var state = App.new(14, 1)
+  shown = press(edit state, "Xc {right}5{right}")
+  expect drawn_yard(shown) == Yard.of([(1, :creature(:cow)), (1, :prop(:hat))])
+  expect state.lifted is none
+}
+
+test "x puts a lifted square down first, and then clears it" {
+  var state = App.new(14, 1)
+  expect drawn_yard(press(edit state, "Xc{right}h {left}x")) == Yard.of([(1, :creature(:cow))])
+}
+
+test "Space picks nothing up from bare grass" {
+  var state = App.new(14, 1)
+  expect drawn_yard(press(edit state, "Xc{right} {left}")) == Yard.of([(0, :creature(:cow))])
 }
 
 test "the inspector shows what the aliens measure, or what a prop does" {
@@ -219,6 +237,15 @@ test "a key that belongs to another stage does nothing" {
   for key in idle_keys.chars { expect press(edit state, "{key}") == before }
 }
 
+test "Esc goes back from the help, the notebook and a question" {
+  var state = App.new(14, 1)
+  landed = press(edit state, "\r")
+  for key in ["?", "\t", "t", "q"] {
+    expect press(edit state, key) != landed
+    expect press(edit state, escape) == landed
+  }
+}
+
 test "the notebook lists the rankings that fit, and each landing's measurements" {
   var state = App.new(1, 1)
   screen = press(edit state, "\r\t")
@@ -304,6 +331,21 @@ test "a small window asks for room, and no key changes what can't be seen" {
   expect render(edit session, edit state).contains("at least 80 by 24")
   session.resize((120, 40))
   expect render(edit session, edit state).contains("3 experiments left") and state.yard == before
+}
+
+test "a large window has the game in its middle, and the tag in its own corner" {
+  var state = App.new(14, 1), session = ui.Session.new((120, 40))
+  large = render(edit session, edit state).split('\n').map(line => line.pad_end(120))
+
+  // A saved season has no tag to cover the game's corner.
+  var untagged = App { ..state, saving: :saved }
+  var expected = List.filled(40, " ".repeat(120))
+  expected[0] = "Practice ".pad_start(120)
+  for row, line in press(edit untagged, "").lines() {
+    expected[8 + row] = (" ".repeat(20) + line).pad_end(120)
+  }
+
+  expect large == expected
 }
 
 test "a window of any size can be drawn" (columns: u8, rows: u8) {

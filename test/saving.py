@@ -201,12 +201,37 @@ def links_are_followed(state):
     assert save.is_symlink() and (state / "elsewhere/kept").is_file()
 
 
+def link_out_of_the_folder(state):
+    save, moved = state / "cows/season", state / "moved"
+    after_a_landing(state).quit()
+    save.rename(moved)
+    save.symlink_to(moved)
+    before = moved.read_bytes()
+    Game(XDG_STATE_HOME=state).expect_refusal(save, "it can't be read (")
+    assert save.readlink() == moved and moved.read_bytes() == before
+
+
+def where_the_save_goes(top):
+    """Each variable is used only if those before it are unset."""
+    names = ["XDG_STATE_HOME", "LOCALAPPDATA", "HOME"]
+    for name in names:
+        (top / name).mkdir()
+    for first, below in enumerate(["cows", "cows", ".local/state/cows"]):
+        game = Game(**{name: top / name for name in names[first:]})
+        game.press("", "THEY GREETED THE COWS FIRST")
+        game.quit()
+        assert files_in(top) == [f"{names[first]}/{below}/season"]
+        shutil.rmtree(top / names[first] / below)
+
+
 try:
     for check in [
         kills_and_refusals,
         folder_comes_and_goes,
         save_has_gone,
         links_are_followed,
+        link_out_of_the_folder,
+        where_the_save_goes,
         not_a_file_at_the_start,
         pipe_during_play,
         pipe_during_a_save,
