@@ -1,83 +1,16 @@
-// These tests run the real main on a simulated machine, where it can be killed and started again.
-import extra/tui
-import server/scenarios {
-  HostProcess, becomes_true, power_loss, read_file_bytes, start_command, wait, write_file,
-}
 import sim
-import ./casefile { Answer }
+import server/scenarios { HostProcess, becomes_true, read_file_bytes, wait, write_file }
+import ./machine {
+  Arrival, Exit, Stop, after_a_landing, expect_refusal, finish_case, finished_save, lose_season,
+  on_machine, press, put_in_place, quit, remove_folder, restart, save_path, saved_answer,
+  saved_bytes, shown, start, start_afresh, start_seed_14, tell_to_exit,
+}
 import ./main
 import ./player { down, keys_to_build, left, losing_yard, peek_at_answer, right }
 import ./screen
 import ./yard
 
 with scenarios
-
-const save_path = "state/cows/season"
-
-fn on_machine(scene: fn()) {
-  scenarios.run(main.main, autostart: false, settings: ["XDG_STATE_HOME=state"], scene)
-}
-
-fn shown(game: HostProcess) -> Text {
-  var pane = tui.Pane.new(80, 24, 0)
-  _ = pane.push(game.terminal_output().bytes)
-  pane.frame(0).text()
-}
-
-// Types the keys, and returns the screen as soon as it has the expected text.
-fn press(game: HostProcess, keys: Str, expected: Str) -> Text {
-  game.type_text(keys)
-  if not becomes_true(5s, () => shown(game).contains(expected)) {
-    panic("it didn't show {expected}, but\n{shown(game)}")
-  }
-
-  shown(game)
-}
-
-fn quit(game: HostProcess) {
-  game.type_text("q")
-  expect game.wait_for_exit(5s) == 0
-}
-
-fn start(arguments: Str = "") -> HostProcess { start_command(arguments, has_terminal: true) }
-
-// Starts a game that has no save to go on from, and leaves the help.
-fn start_afresh(arguments: Str = "") -> HostProcess {
-  game = start(arguments)
-  _ = press(game, "", "THEY GREETED THE COWS FIRST")
-  _ = press(game, "\r", "Case 1 of 5")
-  game
-}
-
-fn saved_bytes() -> List<u8> { read_file_bytes(save_path) else panic("there's no save") }
-
-fn saved_answer() -> Answer {
-  peek_at_answer(snapshot.decode(saved_bytes())?.case else panic("the save is damaged"))
-}
-
-// Saves a new season whose first case is that of `--seed 14`, and starts the game on it.
-fn start_seed_14() -> HostProcess {
-  write_file(save_path, snapshot.encode(App.new(14, 1)))
-  game = start()
-  _ = press(game, "", "Case 1 of 5")
-  game
-}
-
-// Goes straight to the final task, and returns the reveal.
-fn finish_case(game: HostProcess, final: yard.Yard) -> Text {
-  press(game, "ty{keys_to_build(final)}\r\r", "The rule")
-}
-
-// Loses five cases, and returns the report.
-fn lose_season(game: HostProcess) -> Text {
-  for number in 1..=5 {
-    _ = press(game, "", "Case {number} of 5")
-    _ = finish_case(game, losing_yard(saved_answer()))
-    game.type_text("n")
-  }
-
-  press(game, "", "Best total")
-}
 
 test "after q, the game carries on with the same yard, notebook and ideas" {
   on_machine(() => {
@@ -109,20 +42,6 @@ test "a first sitting starts at the help, and saves its case before any key" {
     quit(again)
     expect saved_bytes() == first
   })
-}
-
-type Stop = kill | hang_up | interrupt | power_cut
-
-fn restart(game: HostProcess, stop: Stop) -> HostProcess {
-  match stop {
-    :kill => game.signal(:kill)
-    :hang_up => game.signal(:hup)
-    :interrupt => game.type_text("\x03")
-    :power_cut => power_loss()
-  }
-
-  _ = game.wait_for_exit(5s)
-  start()
 }
 
 test "stopping at a greeting, an idea, a collection or a verdict takes nothing back" {
@@ -289,15 +208,6 @@ test "a solution isn't remembered as shown, but a shows the same one again" {
     expect press(again, "", "Your yard") == own_yard
     expect press(again, "a", "One solution") == solution
   })
-}
-
-fn expect_refusal(reason: Str) {
-  before = read_file_bytes(save_path)
-  game = start()
-  expect game.wait_for_exit(5s) == 1
-  said = game.terminal_output()
-  expect said.contains(save_path) and said.contains(reason) and not said.contains("╭")
-  expect read_file_bytes(save_path) == before
 }
 
 test "a damaged save is named, and left as it is" {
@@ -468,38 +378,6 @@ test "a stop at any moment keeps all that has been shown" (delay: u8) {
     expect not drawn.contains("×1") or kept.stage is not :experiments
     expect not drawn.contains("The rule") or kept.stage is :lost
   })
-}
-
-// Starts with no save, and lands on the opening yard.
-fn after_a_landing() -> HostProcess {
-  game = start_afresh()
-  _ = press(game, "\r\r", "2 experiments left")
-  game
-}
-
-// Returns a save at the report of a season whose total is 25.
-fn finished_save() -> List<u8> {
-  var state = App.new(1, 1)
-  for _ in 0..5 {
-    _ = player.press(edit state, "ty{keys_to_build(peek_at_answer(state.case).solution)}\r\rn")
-  }
-
-  snapshot.encode(state)
-}
-
-type Arrival = copied | renamed
-
-fn put_in_place(contents: [u8], arrival: Arrival) {
-  match arrival {
-    :copied => write_file(save_path, contents)
-    :renamed => {
-      write_file("incoming", contents)
-      scenarios.main_host().run_function(() => {
-        io.make_folders("state/cows") catch e { panic("{e}") }
-        io.rename("incoming", "state/cows/season") catch e { panic("{e}") }
-      })
-    }
-  }
 }
 
 test "a backup that's restored during play is kept, and q asks" {
@@ -684,12 +562,6 @@ fn play_among_others(steps: [Step]) -> (HostProcess, List<u8>?) {
   (game, other)
 }
 
-fn remove_folder() {
-  scenarios.main_host().run_function(() => {
-    io.remove_tree("state/cows") catch e { panic("{e}") }
-  })
-}
-
 test "whatever happens to the save, the game replaces its own file and no other" (steps: Steps) {
   on_machine(() => {
     (game, other) = play_among_others(steps)
@@ -732,22 +604,6 @@ test "q asks if the save is replaced while it waits for the disk" {
     _ = press(game, "", "Quit?")
     expect saved_bytes() == "junk".bytes
   })
-}
-
-table Exit  | code: Int {
-  by_q      | 0
-  by_ctrl_c | 130
-  by_term   | 143
-  by_hup    | 129
-}
-
-fn tell_to_exit(game: HostProcess, exit: Exit) {
-  match exit {
-    :by_q => game.type_text("q")
-    :by_ctrl_c => game.type_text("\x03")
-    :by_term => game.signal(:term)
-    :by_hup => game.signal(:hup)
-  }
 }
 
 test "a stop saves the season again if the save has gone, though the game hasn't changed" {

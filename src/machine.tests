@@ -1,0 +1,165 @@
+// Helpers for tests that run the real main on a simulated machine, where it can be killed and
+// started again.
+import extra/tui
+import server/scenarios {
+  HostProcess, becomes_true, power_loss, read_file_bytes, start_command, write_file,
+}
+import io
+import ./app { App }
+import ./casefile { Answer }
+import ./main
+import ./player { keys_to_build, losing_yard, peek_at_answer }
+import ./snapshot
+import ./yard
+
+// Starting the game
+
+pub fn on_machine(scene: fn()) {
+  scenarios.run(main.main, autostart: false, settings: ["XDG_STATE_HOME=state"], scene)
+}
+
+pub fn start(arguments: Str = "") -> HostProcess { start_command(arguments, has_terminal: true) }
+
+// Starts a game that has no save to go on from, and leaves the help.
+pub fn start_afresh(arguments: Str = "") -> HostProcess {
+  game = start(arguments)
+  _ = press(game, "", "THEY GREETED THE COWS FIRST")
+  _ = press(game, "\r", "Case 1 of 5")
+  game
+}
+
+// Saves a new season whose first case is that of `--seed 14`, and starts the game on it.
+pub fn start_seed_14() -> HostProcess {
+  write_file(save_path, snapshot.encode(App.new(14, 1)))
+  game = start()
+  _ = press(game, "", "Case 1 of 5")
+  game
+}
+
+// Starts with no save, and lands on the opening yard.
+pub fn after_a_landing() -> HostProcess {
+  game = start_afresh()
+  _ = press(game, "\r\r", "2 experiments left")
+  game
+}
+
+pub fn expect_refusal(reason: Str) {
+  before = read_file_bytes(save_path)
+  game = start()
+  expect game.wait_for_exit(5s) == 1
+  said = game.terminal_output()
+  expect said.contains(save_path) and said.contains(reason) and not said.contains("╭")
+  expect read_file_bytes(save_path) == before
+}
+
+// Playing it
+
+pub fn shown(game: HostProcess) -> Text {
+  var pane = tui.Pane.new(80, 24, 0)
+  _ = pane.push(game.terminal_output().bytes)
+  pane.frame(0).text()
+}
+
+// Types the keys, and returns the screen as soon as it has the expected text.
+pub fn press(game: HostProcess, keys: Str, expected: Str) -> Text {
+  game.type_text(keys)
+  if not becomes_true(5s, () => shown(game).contains(expected)) {
+    panic("it didn't show {expected}, but\n{shown(game)}")
+  }
+
+  shown(game)
+}
+
+// Goes straight to the final task, and returns the reveal.
+pub fn finish_case(game: HostProcess, final: yard.Yard) -> Text {
+  press(game, "ty{keys_to_build(final)}\r\r", "The rule")
+}
+
+// Loses five cases, and returns the report.
+pub fn lose_season(game: HostProcess) -> Text {
+  for number in 1..=5 {
+    _ = press(game, "", "Case {number} of 5")
+    _ = finish_case(game, losing_yard(saved_answer()))
+    game.type_text("n")
+  }
+
+  press(game, "", "Best total")
+}
+
+// Stopping it
+
+pub fn quit(game: HostProcess) {
+  game.type_text("q")
+  expect game.wait_for_exit(5s) == 0
+}
+
+pub type Stop = kill | hang_up | interrupt | power_cut
+
+pub fn restart(game: HostProcess, stop: Stop) -> HostProcess {
+  match stop {
+    :kill => game.signal(:kill)
+    :hang_up => game.signal(:hup)
+    :interrupt => game.type_text("\x03")
+    :power_cut => power_loss()
+  }
+
+  _ = game.wait_for_exit(5s)
+  start()
+}
+
+pub table Exit | code: Int {
+  by_q         | 0
+  by_ctrl_c    | 130
+  by_term      | 143
+  by_hup       | 129
+}
+
+pub fn tell_to_exit(game: HostProcess, exit: Exit) {
+  match exit {
+    :by_q => game.type_text("q")
+    :by_ctrl_c => game.type_text("\x03")
+    :by_term => game.signal(:term)
+    :by_hup => game.signal(:hup)
+  }
+}
+
+// Reading and changing the save
+
+pub const save_path = "state/cows/season"
+
+pub fn saved_bytes() -> List<u8> { read_file_bytes(save_path) else panic("there's no save") }
+
+pub fn saved_answer() -> Answer {
+  peek_at_answer(snapshot.decode(saved_bytes())?.case else panic("the save is damaged"))
+}
+
+// Returns a save at the report of a season whose total is 25.
+pub fn finished_save() -> List<u8> {
+  var state = App.new(1, 1)
+  for _ in 0..5 {
+    _ = player.press(edit state, "ty{keys_to_build(peek_at_answer(state.case).solution)}\r\rn")
+  }
+
+  snapshot.encode(state)
+}
+
+pub type Arrival = copied | renamed
+
+pub fn put_in_place(contents: [u8], arrival: Arrival) {
+  match arrival {
+    :copied => write_file(save_path, contents)
+    :renamed => {
+      write_file("incoming", contents)
+      scenarios.main_host().run_function(() => {
+        io.make_folders("state/cows") catch e { panic("{e}") }
+        io.rename("incoming", "state/cows/season") catch e { panic("{e}") }
+      })
+    }
+  }
+}
+
+pub fn remove_folder() {
+  scenarios.main_host().run_function(() => {
+    io.remove_tree("state/cows") catch e { panic("{e}") }
+  })
+}
