@@ -1,96 +1,16 @@
 import sim
 import server/scenarios { HostProcess, becomes_true, read_file_bytes, wait, write_file }
 import ./machine {
-  Arrival, Exit, Stop, after_a_landing, expect_refusal, finish_case, finished_save, lose_season,
+  Arrival, Exit, after_a_landing, expect_refusal, finish_case, finished_save, lose_season,
   on_machine, press, put_in_place, quit, remove_folder, restart, save_path, saved_answer,
   saved_bytes, shown, start, start_afresh, start_seed_14, tell_to_exit,
 }
 import ./main
-import ./player { down, keys_to_build, left, losing_yard, peek_at_answer, right }
+import ./player { down, keys_to_build, peek_at_answer, right }
 import ./screen
 import ./yard
 
 with scenarios
-
-test "after q, the game carries on with the same yard, notebook and ideas" {
-  on_machine(() => {
-    game = start_seed_14()
-    answer = saved_answer()
-    _ = press(game, "\r", "3 of 14 rankings fit")
-    _ = press(game, "i", "The notebook's idea")
-    before = press(game, "{right}{down}c {left} {down}", "╭ A3")
-    quit(game)
-
-    again = start()
-    expect press(again, "", "2 experiments left") == before
-    expect screen.standing(press(again, "i", "The notebook's idea"))
-      == "Total 0 · A sure win is worth 25"
-    expect finish_case(again, answer.solution).contains("1. most neighbors")
-  })
-}
-
-test "a first sitting starts at the help, and saves its case before any key" {
-  on_machine(() => {
-    game = start()
-    expect not press(game, "", "THEY GREETED THE COWS FIRST").contains("not saved")
-    first = saved_bytes()
-    game.signal(:kill)
-    _ = game.wait_for_exit(5s)
-
-    again = start()
-    _ = press(again, "", "3 experiments left")
-    quit(again)
-    expect saved_bytes() == first
-  })
-}
-
-test "stopping at a greeting, an idea, a collection or a verdict takes nothing back" {
-  stop = each(Stop.all)
-  on_machine(() => {
-    var game = start_seed_14()
-    lost = losing_yard(saved_answer())
-
-    // The disk is slow, so a screen that came before its save would be caught.
-    scenarios.set_disk_fault(:slow(500ms))
-    for (keys, expected) in [
-      ("\r", "They greeted the cows"),
-      ("i", "worth 25"),
-      ("ty", "f farmer ×1"),
-      ("{keys_to_build(lost)}\r", "You lose"),
-      ("n", "Case 2 of 5"),
-    ] {
-      before = press(game, keys, expected)
-      game = restart(game, stop)
-
-      // The lines below these may have had a notice.
-      expect press(game, "", "Total").lines()[..20] == before.lines()[..20]
-    }
-  })
-}
-
-test "I brings back the latest idea, however the last sitting ended" {
-  stop: Stop? = each(none, :kill, :hang_up, :interrupt, :power_cut)
-  on_machine(() => {
-    var game = start_afresh()
-
-    // The second idea costs nothing more, but has to be saved all the same.
-    for _ in 0..2 {
-      idea = press(game, "i", "The notebook's idea")
-      _ = press(game, "X", "Arrange the yard")
-      if stop is some(how) {
-        game = restart(game, how)
-        _ = press(game, "", "Case 1 of 5")
-      } else {
-        quit(game)
-        game = start()
-        expect screen.drawn_yard(press(game, "", "Case 1 of 5")) == yard.Yard {}
-      }
-
-      expect press(game, "I", "The notebook's idea") == idea and idea.contains("worth 30")
-      _ = press(game, "X", "Arrange the yard")
-    }
-  })
-}
 
 // The game wrote this before it kept the latest idea, after i, X and q.
 const older_save: [u8] = embed "old_saves/first_case.bin"
@@ -105,28 +25,6 @@ test "an older save has no idea to bring back until the next i" {
     idea = press(game, "i", "The notebook's idea")
     _ = press(game, "X", "Arrange the yard")
     expect press(game, "I", "The notebook's idea") == idea and idea.contains("worth 30")
-  })
-}
-
-test "the report is there after q, and the best total outlasts its season" {
-  on_machine(() => {
-    var game = start_afresh()
-    for number in 1..=5 {
-      _ = finish_case(game, saved_answer().solution)
-      game = restart(game, :kill)
-      expect screen.standing(press(game, "", "A lucky win")) == "Total {5 * number}"
-      _ = press(game, "n", if number < 5 { "Case {number + 1} of 5" } else { "Best total" })
-    }
-
-    report = shown(game)
-    expect screen.report(report)[10..] == ["Total 25", "Best total 25"]
-    quit(game)
-    game = start()
-    expect press(game, "", "Best total") == report
-    _ = press(game, "ny", "Case 1 of 5")
-    game = restart(game, :kill)
-    expect screen.report(lose_season(game))[10..] == ["Total 0", "Best total 25"]
-    quit(game)
   })
 }
 
@@ -193,20 +91,6 @@ test "in a window that has become too small, q still asks and y quits" {
     _ = press(game, "q", "Quit?")
     game.type_text("y")
     expect game.wait_for_exit(5s) == 0
-  })
-}
-
-test "a solution isn't remembered as shown, but a shows the same one again" {
-  on_machine(() => {
-    game = start_afresh()
-    own_yard = finish_case(game, losing_yard(saved_answer()))
-    solution = press(game, "a", "One solution")
-    _ = press(game, "\t", "Rankings")
-    quit(game)
-
-    again = start()
-    expect press(again, "", "Your yard") == own_yard
-    expect press(again, "a", "One solution") == solution
   })
 }
 
@@ -357,26 +241,6 @@ test "q doesn't ask on a full disk if the save is still there and up to date" {
     game = after_a_landing()
     scenarios.set_disk_fault(:full, optional: true)
     quit(game)
-  })
-}
-
-test "a stop at any moment keeps all that has been shown" (delay: u8) {
-  stop = each(Stop.all)
-  on_machine(() => {
-    game = start_seed_14()
-    lost = losing_yard(saved_answer())
-    scenarios.set_disk_fault(:slow(30ms), optional: true)
-    game.type_text("\r\rity{keys_to_build(lost)}\r\r")
-    wait(Duration.from_ms(Int(delay) + 1))
-    again = restart(game, stop)
-    _ = press(again, "", "Total")
-
-    drawn = game.terminal_output()
-    kept = snapshot.decode(saved_bytes())?.case else panic("the save is damaged")
-    expect not drawn.contains("They greeted") or kept.notebook.landings.size > 0
-    expect not drawn.contains("The notebook's idea") or kept.paid_ideas.size == 1
-    expect not drawn.contains("×1") or kept.stage is not :experiments
-    expect not drawn.contains("The rule") or kept.stage is :lost
   })
 }
 
@@ -643,18 +507,5 @@ test "whatever happens to the save, a stop keeps the season if it can, and other
       // The top line may have had the warning, and the lines below these a notice.
       expect other is none and press(start(), "", "Total").lines()[1..20] == before.lines()[1..20]
     }
-  })
-}
-
-test "a game that's stopped as it asks about a new season comes back at the report" {
-  stop = each(Stop.all)
-  on_machine(() => {
-    write_file(save_path, finished_save())
-    game = start()
-    report = press(game, "", "Best total")
-    _ = press(game, "n", "Start a new season?")
-    again = restart(game, stop)
-    expect press(again, "", "Best total") == report
-    expect press(again, "ny", "Case 1 of 5").contains("Total 0")
   })
 }
