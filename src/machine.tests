@@ -133,6 +133,9 @@ pub fn saved_answer() -> Answer {
   peek_at_answer(snapshot.decode(saved_bytes())?.case else panic("the save is damaged"))
 }
 
+// Returns a save of a season that has just begun, and that no running game is playing.
+pub fn another_save() -> List<u8> { snapshot.encode(App.new(2, 1)) }
+
 // Returns a save at the report of a season whose total is 25.
 pub fn finished_save() -> List<u8> {
   var state = App.new(1, 1)

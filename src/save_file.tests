@@ -1,9 +1,9 @@
 import sim
 import server/scenarios { HostProcess, read_file_bytes, wait, write_file }
 import ./machine {
-  Arrival, Exit, after_a_landing, expect_refusal, finish_case, finished_save, on_machine, press,
-  put_in_place, quit, remove_folder, restart, save_path, saved_answer, saved_bytes, shown, start,
-  start_afresh, start_seed_14, tell_to_exit,
+  Arrival, Exit, after_a_landing, another_save, expect_refusal, finish_case, finished_save,
+  on_machine, press, put_in_place, quit, remove_folder, restart, save_path, saved_answer,
+  saved_bytes, shown, start, start_afresh, start_seed_14, tell_to_exit,
 }
 import ./player { down, keys_to_build, peek_at_answer, right }
 import ./screen
@@ -24,6 +24,16 @@ test "an older save has no idea to bring back until the next i" {
     idea = press(game, "i", "The notebook's idea")
     _ = press(game, "X", "Arrange the yard")
     expect press(game, "I", "The notebook's idea") == idea and idea.contains("worth 30")
+  })
+}
+
+test "an older save is the game's own to replace" {
+  on_machine(() => {
+    write_file(save_path, older_save)
+    game = start()
+    _ = press(game, "", "3 experiments left")
+    expect not press(game, "ty", "The final task").contains("not saved")
+    _ = press(restart(game, :power_cut), "", "The final task")
   })
 }
 
@@ -197,7 +207,7 @@ test "the game's own save can be put back" {
 
 test "a save that's a link into a subfolder outlasts a power cut" {
   on_machine(() => {
-    write_file("state/cows/kept/mine", older_save)
+    write_file("state/cows/kept/mine", another_save())
     scenarios.main_host().run_function(() => {
       file_details.make_symlink("kept/mine", "state/cows/season") catch e { panic("{e}") }
       io.sync("state/cows") catch e { panic("{e}") }
@@ -214,7 +224,7 @@ test "a game that finds another's save in a new folder lets another copy open it
   on_machine(() => {
     game = after_a_landing()
     remove_folder()
-    write_file(save_path, older_save)
+    write_file(save_path, another_save())
     expect press(game, "b\r\r", "1 experiment left").contains("Season not saved")
     _ = press(start(), "", "3 experiments left")
   })
@@ -270,7 +280,7 @@ fn play_among_others(steps: [Step]) -> (HostProcess, List<u8>?) {
           :added_to => concat([own, "\n"])
           :one_bit_off => concat([own[..own.size - 1], [own[own.size - 1] ^ 1]])
           :earlier_save => earlier
-          :other_season => older_save
+          :other_season => another_save()
         }
 
         put_in_place(contents, arrival)
