@@ -66,6 +66,18 @@ test "the report is there after q, and the best total outlasts its season" {
   })
 }
 
+test "in a window that has become too small, q still asks and y quits" {
+  on_machine(() => {
+    game = start_afresh("--tests 1 --seed 14")
+    _ = press(game, "\r", "They greeted")
+    game.resize(60, 20)
+    _ = press(game, "", "Please make the window at least 80 by 24. It's 60 by 20.")
+    _ = press(game, "q", "Quit?")
+    game.type_text("y")
+    expect game.wait_for_exit(5s) == 0
+  })
+}
+
 // Stopping without warning
 
 test "a first sitting starts at the help, and saves its case before any key" {
