@@ -88,39 +88,43 @@ pub fn lose_season(game: HostProcess) -> Text {
 
 // Stopping it
 
-pub fn quit(game: HostProcess) {
-  game.type_text("q")
-  expect game.wait_for_exit(5s) == 0
+// A stop has an exit code if the game gets the chance to save and exit by itself.
+pub table Stop | exit_code: Int? {
+  q            | 0
+  ctrl_c       | 130
+  terminate    | 143
+  hang_up      | 129
+  kill         | none
+  power_cut    | none
 }
 
-pub type Stop = kill | hang_up | interrupt | power_cut
+pub type OrderlyStop = Stop where it.exit_code is not none
 
-pub fn restart(game: HostProcess, stop: Stop) -> HostProcess {
+// These work at any moment, whereas q may ask first, and does nothing under a question.
+pub const forced_stops: List<Stop> = Stop.all.filter(stop => stop != :q)
+
+pub fn send_stop(game: HostProcess, stop: Stop) {
   match stop {
-    :kill => game.signal(:kill)
+    :q => game.type_text("q")
+    :ctrl_c => game.type_text("\x03")
+    :terminate => game.signal(:term)
     :hang_up => game.signal(:hup)
-    :interrupt => game.type_text("\x03")
+    :kill => game.signal(:kill)
     :power_cut => power_loss()
   }
+}
 
-  _ = game.wait_for_exit(5s)
+pub fn stop_game(game: HostProcess, stop: Stop) {
+  send_stop(game, stop)
+  code = game.wait_for_exit(5s)
+  expect stop.exit_code is none or code == stop.exit_code
+}
+
+pub fn quit(game: HostProcess) { stop_game(game, :q) }
+
+pub fn restart(game: HostProcess, stop: Stop) -> HostProcess {
+  stop_game(game, stop)
   start()
-}
-
-pub table Exit | code: Int {
-  by_q         | 0
-  by_ctrl_c    | 130
-  by_term      | 143
-  by_hup       | 129
-}
-
-pub fn tell_to_exit(game: HostProcess, exit: Exit) {
-  match exit {
-    :by_q => game.type_text("q")
-    :by_ctrl_c => game.type_text("\x03")
-    :by_term => game.signal(:term)
-    :by_hup => game.signal(:hup)
-  }
 }
 
 // Reading and changing the save

@@ -2,9 +2,9 @@
 // its own, and saves again once the way is clear.
 import server/scenarios { HostProcess, read_file_bytes, wait, write_file }
 import ./machine {
-  Arrival, Exit, after_a_landing, another_save, finished_save, on_machine, press, put_in_place,
-  quit, remove_folder, restart, save_path, saved_bytes, shown, start, start_afresh, start_seed_14,
-  tell_to_exit,
+  Arrival, OrderlyStop, Stop, after_a_landing, another_save, finished_save, on_machine, press,
+  put_in_place, quit, remove_folder, restart, save_path, saved_bytes, send_stop, shown, start,
+  start_afresh, start_seed_14, stop_game,
 }
 import ./player { down, right }
 import ./screen
@@ -97,7 +97,7 @@ test "whatever happens to the save, the game replaces its own file and no other"
 
 test "whatever happens to the save, a stop keeps the season if it can, and otherwise q asks" (
   steps: Steps,
-  exit: Exit,
+  stop: OrderlyStop,
   failure: Failure?,
 ) {
   on_machine(() => {
@@ -105,18 +105,18 @@ test "whatever happens to the save, a stop keeps the season if it can, and other
     before = shown(game)
     can_save = other is none and failure is none
     scenarios.set_disk_fault(failure?.fault else :ok, optional: true)
-    tell_to_exit(game, exit)
+    send_stop(game, stop)
     wait(100ms)
     has_asked = game.exit_code() is none
     if has_asked {
-      expect exit is :by_q and not can_save and shown(game).contains("Quit?")
+      expect stop is :q and not can_save and shown(game).contains("Quit?")
       game.type_text("y")
     }
 
-    expect game.wait_for_exit(5s) == exit.code
+    expect game.wait_for_exit(5s) == stop.exit_code
     expect other is none or read_file_bytes(save_path) == other
     scenarios.set_disk_fault(:ok)
-    if can_save or (exit is :by_q and not has_asked) {
+    if can_save or (stop is :q and not has_asked) {
       // The top line may have had the warning, and the lines below these a notice.
       expect other is none and press(start(), "", "Total").lines()[1..20] == before.lines()[1..20]
     }
@@ -232,13 +232,12 @@ test "q asks if the save is replaced while it waits for the disk" {
 // The save is removed
 
 test "a stop saves the season again if the save has gone, though the game hasn't changed" {
-  exit = each(Exit.all)
+  stop = each(Stop.all.filter(one => one.exit_code is not none))
   has_folder = each(true, false)
   on_machine(() => {
     game = after_a_landing()
     if has_folder { scenarios.remove_file(save_path) } else { remove_folder() }
-    tell_to_exit(game, exit)
-    expect game.wait_for_exit(5s) == exit.code
+    stop_game(game, stop)
     _ = press(start(), "", "2 experiments left")
   })
 }

@@ -1,8 +1,8 @@
 // However the game stops, the next sitting carries on from all that the player was shown.
 import server/scenarios { wait, write_file }
 import ./machine {
-  Stop, finish_case, finished_save, lose_season, on_machine, press, quit, restart, save_path,
-  saved_answer, saved_bytes, shown, start, start_afresh, start_seed_14,
+  Stop, finish_case, finished_save, forced_stops, lose_season, on_machine, press, quit, restart,
+  save_path, saved_answer, saved_bytes, shown, start, start_afresh, start_seed_14,
 }
 import ./player { down, keys_to_build, left, losing_yard, right }
 import ./screen
@@ -85,10 +85,7 @@ test "a first sitting starts at the help, and saves its case before any key" {
     game = start()
     expect not press(game, "", "THEY GREETED THE COWS FIRST").contains("not saved")
     first = saved_bytes()
-    game.signal(:kill)
-    _ = game.wait_for_exit(5s)
-
-    again = start()
+    again = restart(game, :kill)
     _ = press(again, "", "3 experiments left")
     quit(again)
     expect saved_bytes() == first
@@ -96,7 +93,7 @@ test "a first sitting starts at the help, and saves its case before any key" {
 }
 
 test "stopping at a greeting, an idea, a collection or a verdict takes nothing back" {
-  stop = each(Stop.all)
+  stop = each(forced_stops)
   on_machine(() => {
     var game = start_seed_14()
     lost = losing_yard(saved_answer())
@@ -120,7 +117,7 @@ test "stopping at a greeting, an idea, a collection or a verdict takes nothing b
 }
 
 test "a stop at any moment keeps all that has been shown" (delay: u8) {
-  stop = each(Stop.all)
+  stop = each(forced_stops)
   on_machine(() => {
     game = start_seed_14()
     lost = losing_yard(saved_answer())
@@ -140,7 +137,7 @@ test "a stop at any moment keeps all that has been shown" (delay: u8) {
 }
 
 test "a game that's stopped as it asks about a new season comes back at the report" {
-  stop = each(Stop.all)
+  stop = each(forced_stops)
   on_machine(() => {
     write_file(save_path, finished_save())
     game = start()
@@ -155,7 +152,7 @@ test "a game that's stopped as it asks about a new season comes back at the repo
 // The latest idea
 
 test "I brings back the latest idea, however the last sitting ended" {
-  stop: Stop? = each(none, :kill, :hang_up, :interrupt, :power_cut)
+  stop = each(Stop.all)
   on_machine(() => {
     var game = start_afresh()
 
@@ -163,15 +160,9 @@ test "I brings back the latest idea, however the last sitting ended" {
     for _ in 0..2 {
       idea = press(game, "i", "The notebook's idea")
       _ = press(game, "X", "Arrange the yard")
-      if stop is some(how) {
-        game = restart(game, how)
-        _ = press(game, "", "Case 1 of 5")
-      } else {
-        quit(game)
-        game = start()
-        expect screen.drawn_yard(press(game, "", "Case 1 of 5")) == yard.Yard {}
-      }
-
+      game = restart(game, stop)
+      resumed = press(game, "", "Case 1 of 5")
+      expect stop.exit_code is none or screen.drawn_yard(resumed) == yard.Yard {}
       expect press(game, "I", "The notebook's idea") == idea and idea.contains("worth 30")
       _ = press(game, "X", "Arrange the yard")
     }
