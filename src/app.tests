@@ -1,7 +1,7 @@
 // These tests press any key, or keys at random, and hold the whole game to its rules after each.
 import extra/term_ui as ui
 import ./model
-import ./player { keys_to_build, peek_at_answer, press, render, send_any_key }
+import ./player { keys_for_task, peek_at_answer, press, render, send_any_key }
 import ./scoring { Score }
 import ./screen
 
@@ -13,8 +13,8 @@ fn start_at(start: Start, seed: Int, depth: Depth) -> App {
   answer = peek_at_answer(state.case)
   _ = press(edit state, match start {
     :new_case => ""
-    :ready_to_win => "\rty{keys_to_build(answer.solution)}"
-    :ready_to_lose => "\rty{keys_to_build(player.losing_yard(answer))}"
+    :ready_to_win => "\r{keys_for_task(answer.solution)}"
+    :ready_to_lose => "\r{keys_for_task(player.losing_yard(answer))}"
   })
 
   state

@@ -1,14 +1,14 @@
 // Helpers for tests that run the real main on a simulated machine, where it can be killed and
 // started again.
+import io
 import extra/tui
 import server/scenarios {
   HostProcess, becomes_true, power_loss, read_file_bytes, start_command, write_file,
 }
-import io
 import ./app { App }
 import ./casefile { Answer }
 import ./main
-import ./player { keys_to_build, losing_yard, peek_at_answer }
+import ./player { keys_for_task, losing_yard, peek_at_answer }
 import ./snapshot
 import ./yard
 
@@ -70,16 +70,16 @@ pub fn press(game: HostProcess, keys: Str, expected: Str) -> Text {
   shown(game)
 }
 
-// Goes straight to the final task, and returns the reveal.
-pub fn finish_case(game: HostProcess, final: yard.Yard) -> Text {
-  press(game, "ty{keys_to_build(final)}\r\r", "The rule")
+// Types the keys for the final task, hurries the saucer, and returns the reveal.
+pub fn play_to_reveal(game: HostProcess, final: yard.Yard) -> Text {
+  press(game, "{keys_for_task(final)}\r\r", "The rule")
 }
 
 // Loses five cases, and returns the report.
 pub fn lose_season(game: HostProcess) -> Text {
   for number in 1..=5 {
     _ = press(game, "", "Case {number} of 5")
-    _ = finish_case(game, losing_yard(saved_answer()))
+    _ = play_to_reveal(game, losing_yard(saved_answer()))
     game.type_text("n")
   }
 
@@ -144,7 +144,7 @@ pub fn another_save() -> List<u8> { snapshot.encode(App.new(2, 1)) }
 pub fn finished_save() -> List<u8> {
   var state = App.new(1, 1)
   for _ in 0..5 {
-    _ = player.press(edit state, "ty{keys_to_build(peek_at_answer(state.case).solution)}\r\rn")
+    _ = player.press(edit state, "{keys_for_task(peek_at_answer(state.case).solution)}\r\rn")
   }
 
   snapshot.encode(state)

@@ -75,6 +75,10 @@ pub fn keys_to_build(scene: Yard) -> Text {
   keys
 }
 
+// Returns the keys that go on to the final task and set out this yard, ready for Enter. With no
+// experiments left, t doesn't ask, and the y does nothing.
+pub fn keys_for_task(final: Yard) -> Text { "ty{keys_to_build(final)}" }
+
 // Finds a case's answer by playing a copy of it to the end, without regard to winning.
 pub fn peek_at_answer(case: Case) -> Answer {
   var spare = copy case, rng = random.new(0)
@@ -131,6 +135,19 @@ pub fn random_yard(edit rng: Rng) -> Yard {
 pub fn land_on(edit state: App, scene: Yard) -> Text {
   state.yard = scene
   press(edit state, "\r")
+}
+
+// Goes on to the final task, lands on this yard, and returns the reveal.
+pub fn finish_case(edit state: App, final: Yard) -> Text {
+  press(edit state, "{keys_for_task(final)}\r")
+}
+
+pub fn win_case(edit state: App) -> Text {
+  finish_case(edit state, peek_at_answer(state.case).solution)
+}
+
+pub fn lose_case(edit state: App) -> Text {
+  finish_case(edit state, losing_yard(peek_at_answer(state.case)))
 }
 
 // Sends one of the keys that the screen listens for, other than q. Enter gets more than its share.

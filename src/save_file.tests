@@ -3,10 +3,10 @@
 import sim
 import server/scenarios { wait, write_file }
 import ./machine {
-  another_save, expect_refusal, finish_case, on_machine, press, quit, restart, save_path,
+  another_save, expect_refusal, on_machine, play_to_reveal, press, quit, restart, save_path,
   saved_answer, saved_bytes, shown, start, start_afresh, start_seed_14,
 }
-import ./player { keys_to_build, peek_at_answer }
+import ./player { keys_for_task, peek_at_answer }
 import ./screen
 import ./yard
 
@@ -62,7 +62,7 @@ test "practice neither reads nor writes the save, even beside a running game" {
   on_machine(() => {
     game = start_afresh()
     for number in 2..=3 {
-      _ = finish_case(game, saved_answer().solution)
+      _ = play_to_reveal(game, saved_answer().solution)
       _ = press(game, "n", "Case {number} of 5")
     }
 
@@ -71,9 +71,9 @@ test "practice neither reads nor writes the save, even beside a running game" {
     var twin = App.new(1, 3)
     for _ in 0..5 {
       solution = peek_at_answer(twin.case).solution
-      expect finish_case(practice, solution).contains("Practice")
+      expect play_to_reveal(practice, solution).contains("Practice")
       practice.type_text("n")
-      _ = player.press(edit twin, "ty{keys_to_build(solution)}\r\rn")
+      _ = player.press(edit twin, "{keys_for_task(solution)}\r\rn")
     }
 
     expect screen.report(press(practice, "", "The season's report"))[10..] == ["Total 25"]

@@ -1,10 +1,10 @@
 // However the game stops, the next sitting carries on from all that the player was shown.
 import server/scenarios { wait, write_file }
 import ./machine {
-  Stop, finish_case, finished_save, forced_stops, lose_season, on_machine, press, quit, restart,
+  Stop, finished_save, forced_stops, lose_season, on_machine, play_to_reveal, press, quit, restart,
   save_path, saved_answer, saved_bytes, shown, start, start_afresh, start_seed_14,
 }
-import ./player { down, keys_to_build, left, losing_yard, right }
+import ./player { down, keys_for_task, keys_to_build, left, losing_yard, right }
 import ./screen
 import ./snapshot
 import ./yard
@@ -26,14 +26,14 @@ test "after q, the game carries on with the same yard, notebook and ideas" {
     expect press(again, "", "2 experiments left") == before
     expect screen.standing(press(again, "i", "The notebook's idea"))
       == "Total 0 · A sure win is worth 25"
-    expect finish_case(again, answer.solution).contains("1. most neighbors")
+    expect play_to_reveal(again, answer.solution).contains("1. most neighbors")
   })
 }
 
 test "a solution isn't remembered as shown, but a shows the same one again" {
   on_machine(() => {
     game = start_afresh()
-    own_yard = finish_case(game, losing_yard(saved_answer()))
+    own_yard = play_to_reveal(game, losing_yard(saved_answer()))
     solution = press(game, "a", "One solution")
     _ = press(game, "\t", "Rankings")
     quit(game)
@@ -48,7 +48,7 @@ test "the report is there after q, and the best total outlasts its season" {
   on_machine(() => {
     var game = start_afresh()
     for number in 1..=5 {
-      _ = finish_case(game, saved_answer().solution)
+      _ = play_to_reveal(game, saved_answer().solution)
       game = restart(game, :kill)
       expect screen.standing(press(game, "", "A lucky win")) == "Total {5 * number}"
       _ = press(game, "n", if number < 5 { "Case {number + 1} of 5" } else { "Best total" })
@@ -122,7 +122,7 @@ test "a stop at any moment keeps all that has been shown" (delay: u8) {
     game = start_seed_14()
     lost = losing_yard(saved_answer())
     scenarios.set_disk_fault(:slow(30ms), optional: true)
-    game.type_text("\r\rity{keys_to_build(lost)}\r\r")
+    game.type_text("\r\ri{keys_for_task(lost)}\r\r")
     wait(Duration.from_ms(Int(delay) + 1))
     again = restart(game, stop)
     _ = press(again, "", "Total")

@@ -2,7 +2,7 @@
 import random
 import ./app { App }
 import ./model
-import ./player { keys_to_build, land_on, peek_at_answer, press }
+import ./player { finish_case, land_on, peek_at_answer, press }
 import ./screen
 import ./yard { Spot }
 
@@ -55,7 +55,7 @@ fn play_seed_14(farmer: Spot, pig: Spot, sack: Spot) -> App {
     (sack, :prop(:sack)),
     (23, :creature(:worm)),
   ])
-  expect press(edit state, "ty{keys_to_build(scene)}\r").contains("1. most neighbors")
+  expect finish_case(edit state, scene).contains("1. most neighbors")
   state
 }
 
@@ -101,7 +101,7 @@ test "the reveal's odds and points agree with a plain model" (seed: Int, depth: 
   }
 
   final = each(answer.solution, player.losing_yard(answer))
-  shown = screen.below_yard(press(edit state, "ty{keys_to_build(final)}\r"))
+  shown = screen.below_yard(finish_case(edit state, final))
   winning = possible.count(one => model.farmer_wins(one, final))
   expect shown.contains("under {winning.with_commas()} of {possible.size.with_commas()} ranking")
   if not model.farmer_wins(answer.secret, final) {
@@ -120,6 +120,6 @@ test "the longest verdicts fit on the screen" {
   var state = App.new(1, 3)
   answer = peek_at_answer(state.case)
   final = each(answer.solution, player.losing_yard(answer))
-  shown = screen.below_yard(press(edit state, "ty{keys_to_build(final)}\r"))
+  shown = screen.below_yard(finish_case(edit state, final))
   expect shown.contains(" of 1,862 rankings.") and shown.ends_with(" points.")
 }

@@ -2,18 +2,10 @@
 import random
 import extra/term_ui as ui
 import ./app { App }
-import ./player { escape, keys_to_build, land_on, losing_yard, peek_at_answer, press, render }
+import ./player { escape, land_on, lose_case, peek_at_answer, press, render, win_case }
 import ./screen
 import ./words
 import ./yard { Kind, Spot, Yard }
-
-// Goes on to the final task, and wins or loses it.
-fn finish_case(edit state: App, wins: Bool) -> Text {
-  answer = peek_at_answer(state.case)
-  final = if wins { answer.solution } else { losing_yard(answer) }
-  _ = press(edit state, if state.case.experiments_left() > 0 { "ty" } else { "t" })
-  press(edit state, "{keys_to_build(final)}\r")
-}
 
 // Uses up an experiment on twins in opposite corners, whom no test can part.
 fn waste_experiment(edit state: App) {
@@ -34,8 +26,10 @@ fn win_surely(edit state: App, experiments: Size, ideas: Size) {
     if index + 1 < experiments { waste_experiment(edit state) } else { rehearse(edit state) }
   }
 
-  expect finish_case(edit state, wins: true).contains("A sure win,")
+  expect win_case(edit state).contains("A sure win,")
 }
+
+fn lose(edit state: App) { expect lose_case(edit state).contains("You lose") }
 
 // Plays the next case, and returns the title of its rule.
 fn play(edit state: App, tests: Depth, moves: fn(edit App)) -> Text {
@@ -46,8 +40,12 @@ fn play(edit state: App, tests: Depth, moves: fn(edit App)) -> Text {
   rule
 }
 
-fn lose(edit state: App) {
-  expect finish_case(edit state, wins: false).contains("You lose")
+// Returns the game at the last reveal of a season in which every case was lost.
+fn lost_season(first_depth: Depth) -> App {
+  var state = App.new(1, first_depth)
+  for _ in 0..4 { _ = play(edit state, first_depth, lose) }
+  lose(edit state)
+  state
 }
 
 test "a season's report has each case, the total, and the best total so far" {
@@ -55,7 +53,7 @@ test "a season's report has each case, the total, and the best total so far" {
   rules = [
     play(edit state, 1, (edit game) => win_surely(edit game, experiments: 2, ideas: 0)),
     play(edit state, 2, lose),
-    play(edit state, 2, (edit game) => { _ = finish_case(edit game, wins: true) }),
+    play(edit state, 2, (edit game) => { _ = win_case(edit game) }),
     play(edit state, 3, (edit game) => win_surely(edit game, experiments: 7, ideas: 7)),
     play(edit state, 3, (edit game) => win_surely(edit game, experiments: 4, ideas: 1)),
   ]
@@ -78,18 +76,10 @@ test "a season's report has each case, the total, and the best total so far" {
   expect shown.contains("Case 1 of 5")
     and screen.standing(shown) == "Total 0 · A sure win is worth 35"
   _ = play(edit state, 1, (edit game) => win_surely(edit game, experiments: 1, ideas: 0))
-  _ = play(edit state, 2, (edit game) => { _ = finish_case(edit game, wins: true) })
-  _ = play(edit state, 3, (edit game) => { _ = finish_case(edit game, wins: true) })
+  _ = play(edit state, 2, (edit game) => { _ = win_case(edit game) })
+  _ = play(edit state, 3, (edit game) => { _ = win_case(edit game) })
   for _ in 0..2 { _ = play(edit state, 3, lose) }
   expect screen.report(press(edit state, ""))[10..] == ["Total 40", "Best total 125"]
-}
-
-// Returns the game at the last reveal of a season in which every case was lost.
-fn lost_season(first_depth: Depth) -> App {
-  var state = App.new(1, first_depth)
-  for _ in 0..4 { _ = play(edit state, first_depth, lose) }
-  lose(edit state)
-  state
 }
 
 test "a better season takes the best total, and starts at the same level as the first" {

@@ -3,7 +3,7 @@ import ./app { App }
 import ./casefile { Case }
 import ./helpers { least, most }
 import ./model
-import ./player { keys_to_build, land_on, peek_at_answer, press, right }
+import ./player { keys_to_build, land_on, press, right, win_case }
 import ./ranking { Depth }
 import ./screen
 
@@ -130,7 +130,8 @@ test "each case starts with no idea to bring back" {
   expect_refusal(shown, opening, no_idea)
   expect shown.contains("worth 65")
 
-  _ = press(edit state, "ity{keys_to_build(peek_at_answer(state.case).solution)}\r")
+  _ = press(edit state, "i")
+  _ = win_case(edit state)
   next = press(edit state, "nI")
   expect_refusal(next, opening, no_idea)
   expect next.contains("Case 2 of 5")

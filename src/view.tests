@@ -1,6 +1,7 @@
 import random
 import ./player {
-  down, escape, keys_to_build, left, losing_yard, peek_at_answer, press, render, right,
+  down, escape, finish_case, keys_for_task, keys_to_build, left, lose_case, losing_yard,
+  peek_at_answer, press, render, right, send_any_key, win_case,
 }
 import ./ranking { Depth }
 import ./screen { drawn_yard }
@@ -107,8 +108,7 @@ test "a second Enter doesn't use up an experiment" {
 
 test "the final task can be won from the keyboard" (seed: Int, depth: Depth) {
   var state = App.new(seed, depth)
-  solution = peek_at_answer(state.case).solution
-  expect press(edit state, "ty{keys_to_build(solution)}\r").contains("Case 1 of 5 · Solved")
+  expect win_case(edit state).contains("Case 1 of 5 · Solved")
 }
 
 test "t asks first, unless the experiments are used up" {
@@ -136,7 +136,7 @@ test "q asks first if there are landings to lose" {
 
 test "q asks once a case is closed too, since the season isn't over" {
   var state = App.new(1, 1), session = ui.Session.new((80, 24))
-  _ = press(edit state, "ty{keys_to_build(peek_at_answer(state.case).solution)}\r")
+  _ = win_case(edit state)
   session.send_keys(each("q", "nq"))
   expect render(edit session, edit state).contains("This season won't be saved.")
   expect not session.has_quit()
@@ -145,7 +145,7 @@ test "q asks once a case is closed too, since the season isn't over" {
 test "q during the final flight doesn't quit before the verdict and the rule are shown" {
   var state = App.new(1, 1), session = ui.Session.new((80, 24))
   _ = press(edit state, "\r")
-  session.send_keys("ty{keys_to_build(peek_at_answer(state.case).solution)}\r")
+  session.send_keys("{keys_for_task(peek_at_answer(state.case).solution)}\r")
   expect render(edit session, edit state).contains("The saucer looks")
   session.send_keys("q")
   screen = render(edit session, edit state)
@@ -168,8 +168,7 @@ test "the rule is shown after the final landing, and not before" (seed: Int, dep
 
 test "a lost case shows a solution, and the next is no harder" {
   var state = App.new(1, 2)
-  answer = peek_at_answer(state.case)
-  expect press(edit state, "ty{keys_to_build(losing_yard(answer))}\r").contains("You lose")
+  expect lose_case(edit state).contains("You lose")
   screen = press(edit state, "a")
   expect screen.contains("One solution") and screen.contains("They greeted the farmer first.")
   expect press(edit state, "n").contains("Case 2 of 5 · 5 experiments left")
@@ -179,14 +178,13 @@ test "a case about the lightest creature can be lost" {
   var state = App.new(11, 1)
   answer = peek_at_answer(state.case)
   expect words.ranking_title(answer.secret) == "lightest"
-  expect press(edit state, "ty{keys_to_build(losing_yard(answer))}\r").contains("You lose")
+  expect lose_case(edit state).contains("You lose")
 }
 
 test "each win brings longer rankings, up to three tests" {
   var state = App.new(1, 1)
   for count in ["182", "1,862", "1,862"] {
-    solution = peek_at_answer(state.case).solution
-    expect press(edit state, "ty{keys_to_build(solution)}\r").contains("You win!")
+    expect win_case(edit state).contains("You win!")
     expect press(edit state, "n").contains("{count} of {count} rankings fit")
   }
 }
@@ -196,7 +194,7 @@ test "each case has a newly drawn secret" {
   for _ in 0..5 {
     answer = peek_at_answer(state.case)
     secrets.add(answer.secret)
-    _ = press(edit state, "ty{keys_to_build(answer.solution)}\r")
+    _ = finish_case(edit state, answer.solution)
     _ = press(edit state, "n")
   }
 
@@ -230,8 +228,8 @@ test "a key that belongs to another stage does nothing" {
   (lead_up, idle_keys) = each(
     ("", "na"),
     ("ty", "iItna"),
-    ("ty{keys_to_build(answer.solution)}\r", "iItafx X\r"),
-    ("ty{keys_to_build(losing_yard(answer))}\r", "iItfx X\r"),
+    ("{keys_for_task(answer.solution)}\r", "iItafx X\r"),
+    ("{keys_for_task(losing_yard(answer))}\r", "iItfx X\r"),
   )
   before = press(edit state, lead_up)
   for key in idle_keys.chars { expect press(edit state, "{key}") == before }
@@ -362,8 +360,7 @@ test "no keys overspend the experiments or the collection, or cut off a line" (
   var state = App.new(seed, depth), session = ui.Session.new((80, 24)), rng = random.new(seed)
   _ = render(edit session, edit state)
   for _ in 0..150 {
-    events = session.active_events().filter(event => event != :key(:char('q'), :plain))
-    session.send_event(events[rng.below(events.size)])
+    send_any_key(edit rng, edit session)
     if rng.chance(0.5) { session.advance(frame_time) }
     screen = render(edit session, edit state)
     expect state.flight is not none or state.screen is :help or not screen.contains("…")

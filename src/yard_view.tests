@@ -1,7 +1,7 @@
 import random
 import ./helpers { least, most }
 import ./model
-import ./player { land_on, peek_at_answer, press, random_yard }
+import ./player { keys_for_task, land_on, peek_at_answer, press, random_yard }
 import ./ranking { Depth }
 import ./screen
 import ./yard { Spot }
@@ -167,7 +167,7 @@ test "the reveal gives the rule, and who is left after each of its tests" (
   var state = App.new(seed, depth)
   answer = peek_at_answer(state.case)
   lost = player.losing_yard(answer)
-  _ = press(edit state, "ty{player.keys_to_build(lost)}")
+  _ = press(edit state, keys_for_task(lost))
   for (keys, scene) in [("\r", lost), ("a", answer.solution), ("a", lost)] {
     shown = press(edit state, keys)
     expect screen.drawn_yard(shown) == scene
