@@ -8,7 +8,7 @@ import server/scenarios {
 import ./app { App }
 import ./casefile { Answer }
 import ./main
-import ./player { keys_for_task, losing_yard, peek_at_answer }
+import ./player { keys_for_task, losing_yard, peek_at_answer, win_season }
 import ./snapshot
 import ./yard
 
@@ -75,15 +75,19 @@ pub fn play_to_reveal(game: HostProcess, final: yard.Yard) -> Text {
   press(game, "{keys_for_task(final)}\r\r", "The rule")
 }
 
+// Plays five cases, each with the final yard that's given for its index. Returns their reveals, and
+// leaves the game at the last.
+pub fn play_season(game: HostProcess, final_yard: fn(Size) -> yard.Yard) -> List<Text> {
+  List.filled_by(5, index => {
+    _ = press(game, if index == 0 { "" } else { "n" }, "Case {index + 1} of 5")
+    play_to_reveal(game, final_yard(index))
+  })
+}
+
 // Loses five cases, and returns the report.
 pub fn lose_season(game: HostProcess) -> Text {
-  for number in 1..=5 {
-    _ = press(game, "", "Case {number} of 5")
-    _ = play_to_reveal(game, losing_yard(saved_answer()))
-    game.type_text("n")
-  }
-
-  press(game, "", "Best total")
+  _ = play_season(game, _ => losing_yard(saved_answer()))
+  press(game, "n", "Best total")
 }
 
 // Stopping it
@@ -143,10 +147,7 @@ pub fn another_save() -> List<u8> { snapshot.encode(App.new(2, 1)) }
 // Returns a save at the report of a season whose total is 25.
 pub fn finished_save() -> List<u8> {
   var state = App.new(1, 1)
-  for _ in 0..5 {
-    _ = player.press(edit state, "{keys_for_task(peek_at_answer(state.case).solution)}\r\rn")
-  }
-
+  _ = win_season(edit state)
   snapshot.encode(state)
 }
 

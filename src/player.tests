@@ -150,6 +150,17 @@ pub fn lose_case(edit state: App) -> Text {
   finish_case(edit state, losing_yard(peek_at_answer(state.case)))
 }
 
+// Wins five cases with no experiments, and opens the report. Returns the final yards, with which a
+// game from the same seed can be won too.
+pub fn win_season(edit state: App) -> List<Yard> {
+  List.filled_by(5, _ => {
+    _ = win_case(edit state)
+    final = state.yard
+    _ = press(edit state, "n")
+    final
+  })
+}
+
 // Sends one of the keys that the screen listens for, other than q. Enter gets more than its share.
 pub fn send_any_key(edit rng: Rng, edit session: ui.Session) {
   events = session.active_events().filter(event => event != :key(:char('q'), :plain))

@@ -2,11 +2,11 @@
 import server/scenarios { becomes_true, wait, write_file }
 import ./app { App }
 import ./machine {
-  after_a_landing, expect_refusal, lose_season, on_machine, play_to_reveal, press, quit,
-  remove_folder, restart, saved_bytes, shown, start, start_afresh, start_seed_14,
+  after_a_landing, expect_refusal, lose_season, on_machine, play_season, press, quit, remove_folder,
+  restart, saved_bytes, shown, start, start_afresh, start_seed_14,
 }
 import ./main
-import ./player { keys_for_task, peek_at_answer }
+import ./player { win_season }
 import ./screen
 
 with scenarios
@@ -38,12 +38,8 @@ test "q asks before it drops a finished season or a best total that isn't saved"
     remove_folder()
     write_file("state/cows", "This file is in the way.")
     var twin = App.new(14, 1)
-    for number in 1..=5 {
-      solution = peek_at_answer(twin.case).solution
-      _ = play_to_reveal(game, solution)
-      _ = player.press(edit twin, "{keys_for_task(solution)}\r\rn")
-      if number < 5 { _ = press(game, "n", "Case {number + 1} of 5") }
-    }
+    solutions = win_season(edit twin)
+    _ = play_season(game, index => solutions[index])
 
     for (keys, expected) in [("", "The rule"), ("n", "Best total"), ("ny", "Case 1 of 5")] {
       before = press(game, keys, expected)

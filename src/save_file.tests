@@ -3,10 +3,10 @@
 import sim
 import server/scenarios { wait, write_file }
 import ./machine {
-  another_save, expect_refusal, on_machine, play_to_reveal, press, quit, restart, save_path,
-  saved_answer, saved_bytes, shown, start, start_afresh, start_seed_14,
+  another_save, expect_refusal, on_machine, play_season, play_to_reveal, press, quit, restart,
+  save_path, saved_answer, saved_bytes, shown, start, start_afresh, start_seed_14,
 }
-import ./player { keys_for_task, peek_at_answer }
+import ./player { win_season }
 import ./screen
 import ./yard
 
@@ -69,14 +69,10 @@ test "practice neither reads nor writes the save, even beside a running game" {
     before = saved_bytes()
     practice = start_afresh("--tests 3 --seed 1")
     var twin = App.new(1, 3)
-    for _ in 0..5 {
-      solution = peek_at_answer(twin.case).solution
-      expect play_to_reveal(practice, solution).contains("Practice")
-      practice.type_text("n")
-      _ = player.press(edit twin, "{keys_for_task(solution)}\r\rn")
-    }
-
-    expect screen.report(press(practice, "", "The season's report"))[10..] == ["Total 25"]
+    solutions = win_season(edit twin)
+    reveals = play_season(practice, index => solutions[index])
+    expect reveals.all(one => one.contains("Practice"))
+    expect screen.report(press(practice, "n", "The season's report"))[10..] == ["Total 25"]
     quit(practice)
     expect saved_bytes() == before
     quit(game)

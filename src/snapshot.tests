@@ -1,5 +1,5 @@
 import extra/term_ui as ui
-import ./player { keys_for_task, keys_to_build, losing_yard, peek_at_answer, press, render }
+import ./player { keys_to_build, losing_yard, peek_at_answer, press, render, win_case, win_season }
 import ./ranking { Depth }
 
 // The screen and the saucer's flight aren't kept, nor is anything else that lasts for a key or two.
@@ -67,11 +67,9 @@ const older_save: [u8] = embed "old_saves/second_season.bin"
 
 test "an older save opens with all that it holds" {
   var state = App.new(7, 1)
-  for _ in 0..6 {
-    _ = press(edit state, "{keys_for_task(peek_at_answer(state.case).solution)}\r\rn")
-    if state.shows_report { _ = press(edit state, "ny") }
-  }
-
-  _ = press(edit state, "i\riXc {player.right}")
+  _ = win_season(edit state)
+  _ = press(edit state, "ny")
+  _ = win_case(edit state)
+  _ = press(edit state, "ni\riXc {player.right}")
   expect_holds(older_save, App { ..state, latest_idea: none })
 }
