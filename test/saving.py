@@ -1,53 +1,14 @@
 #!/usr/bin/env python3
 """Kills the built program and starts it again, with a real disk, locks, links and pipes."""
-import fcntl
 import os
 import pathlib
-import pty
 import select
 import shutil
 import signal
 import stat
-import struct
-import subprocess
 import tempfile
-import termios
 
-games = []
-
-
-class Game:
-    def __init__(self, *options, **variables):
-        self.keyboard, terminal = pty.openpty()
-        fcntl.ioctl(terminal, termios.TIOCSWINSZ, struct.pack("4H", 24, 80, 0, 0))
-        environment = {"TERM": "xterm", **{name: str(value) for name, value in variables.items()}}
-        self.process = subprocess.Popen(
-            [os.environ["PROGRAM"], *options],
-            stdin=terminal, stdout=terminal, stderr=subprocess.PIPE, env=environment,
-        )
-        games.append(self)
-
-    def press(self, keys, expected):
-        """Types the keys, and returns what's drawn as soon as it has the expected text."""
-        drawn = b""
-        os.write(self.keyboard, keys.encode())
-        while expected.encode() not in drawn:
-            assert select.select([self.keyboard], [], [], 20)[0], f"it didn't show {expected!r}"
-            drawn += os.read(self.keyboard, 65536)
-        return drawn.decode(errors="replace")
-
-    def kill(self):
-        self.process.kill()
-        self.process.wait()
-
-    def quit(self, keys="q"):
-        self.press(keys, "\x1b[?1049l")  # This gives the terminal's own screen back.
-        assert self.process.wait(20) == 0 and self.process.stderr.read() == b""
-
-    def expect_refusal(self, save, reason, seconds=20):
-        assert self.process.wait(seconds) == 1
-        said = self.process.stderr.read().decode()
-        assert str(save) in said and reason in said, said
+from terminal import Game
 
 
 def files_in(folder):
@@ -224,21 +185,17 @@ def where_the_save_goes(top):
         shutil.rmtree(top / names[first] / below)
 
 
-try:
-    for check in [
-        kills_and_refusals,
-        folder_comes_and_goes,
-        save_has_gone,
-        links_are_followed,
-        link_out_of_the_folder,
-        where_the_save_goes,
-        not_a_file_at_the_start,
-        pipe_during_play,
-        pipe_during_a_save,
-        huge_file_during_play,
-    ]:
-        with tempfile.TemporaryDirectory() as folder:
-            check(pathlib.Path(folder))
-finally:
-    for started in games:
-        started.kill()
+for check in [
+    kills_and_refusals,
+    folder_comes_and_goes,
+    save_has_gone,
+    links_are_followed,
+    link_out_of_the_folder,
+    where_the_save_goes,
+    not_a_file_at_the_start,
+    pipe_during_play,
+    pipe_during_a_save,
+    huge_file_during_play,
+]:
+    with tempfile.TemporaryDirectory() as folder:
+        check(pathlib.Path(folder))
