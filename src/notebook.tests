@@ -1,4 +1,4 @@
-import ./helpers { least, most }
+import ./ranking { least, most }
 
 const cow_and_farmer = Yard.of([(0, :creature(:cow)), (5, :creature(:farmer))])
 

@@ -1,4 +1,6 @@
-import ./helpers { least, most }
+// Other modules' tests write their rankings with these too.
+pub fn most(measure: Measure) -> Test { Test { measure, preference: :most } }
+pub fn least(measure: Measure) -> Test { Test { measure, preference: :least } }
 
 // A cow by the fence, a pig on a bale, a sheep on a bale by the fence, and the farmer in a hat.
 const scene = Yard.of([

@@ -1,10 +1,9 @@
 import bytes
 import ./app { App }
 import ./casefile { Case }
-import ./helpers { least, most }
 import ./model
 import ./player { keys_to_build, land_on, press, right, win_case }
-import ./ranking { Depth }
+import ./ranking { Depth, least, most }
 import ./screen
 
 test "the reserve tells every two rankings apart" {

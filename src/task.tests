@@ -1,5 +1,5 @@
-import ./helpers { least, most }
 import ./player { collection }
+import ./ranking { least, most }
 import ./survey
 
 test "the farmer doesn't win by sharing the greeting" {

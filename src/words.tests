@@ -1,6 +1,6 @@
 import random
-import ./helpers { least, most }
 import ./player
+import ./ranking { least, most }
 import ./yard { Piece }
 
 const scene = Yard.of([

@@ -1,8 +1,7 @@
 import random
-import ./helpers { least, most }
 import ./model
 import ./player { keys_for_task, land_on, peek_at_answer, press, random_yard }
-import ./ranking { Depth }
+import ./ranking { Depth, least, most }
 import ./screen
 import ./yard { Spot }
 
