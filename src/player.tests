@@ -5,6 +5,7 @@ import extra/tui { Event, Key }
 import ./app { App }
 import ./casefile { Answer, Case }
 import ./scatter
+import ./screen
 import ./task
 import ./view
 import ./yard { Creature, Kind, Perch, Piece, Yard }
@@ -50,13 +51,18 @@ pub fn render(edit session: ui.Session, edit state: App) -> Text {
 pub fn press(edit state: App, keys: Str) -> Text {
   var session = ui.Session.new((80, 24))
   session.send_keys(keys)
-  var screen = render(edit session, edit state)
+  var shown = render(edit session, edit state)
   while state.flight is not none {
     session.advance(50ms)
-    screen = render(edit session, edit state)
+    shown = render(edit session, edit state)
   }
 
-  screen
+  shown
+}
+
+// Types the keys, and reads what a sure win is then worth from the screen.
+pub fn worth_after(edit state: App, keys: Str) -> Int? {
+  screen.standing(press(edit state, keys)).cut_text("A sure win is worth ").1?.to_int()
 }
 
 // Returns the keys that set out this scene in an empty yard.

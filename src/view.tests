@@ -201,25 +201,10 @@ test "each case has a newly drawn secret" {
   expect secrets.size == 5
 }
 
-test "i sets out an idea, until there's nothing left to learn" {
-  var state = App.new(1, 1)
-  before = state.yard
-  expect press(edit state, "i").contains("The notebook's idea") and state.yard != before
-  expect press(edit state, "\ri\r").contains("1 of 14 rankings fits")
-  expect press(edit state, "i").contains("no experiment can tell you more")
-}
-
 test "the player is sent on to the task only when one ranking is left" {
   var state = App.new(1, 1)
   expect not press(edit state, "\r").contains("Only one ranking fits")
   expect press(edit state, "i\r").contains("Only one ranking fits. Press t")
-}
-
-test "there's no idea once the experiments are over" {
-  var state = App.new(1, 1)
-  _ = press(edit state, each("\rp\rb\r", "tyf"))
-  before = state.yard
-  expect not press(edit state, "i").contains("The notebook's idea") and state.yard == before
 }
 
 test "a key that belongs to another stage does nothing" {

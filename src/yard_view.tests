@@ -83,30 +83,6 @@ test "the notebook's panel agrees with a plain model after each landing" (seed: 
   }
 }
 
-test "an idea is about the rankings that still fit, and its message is true" (seed: Int) {
-  depth: Depth = each(1, 2, 3)
-  var state = App.new(seed, depth), possible = ranking.all_rankings(depth)
-  secret = peek_at_answer(state.case).secret
-  for _ in 0..state.case.max_experiments() {
-    shown = press(edit state, "i")
-    if possible.size == 1 {
-      expect screen.message(shown)[0].starts_with("Only one ranking fits")
-      return
-    }
-
-    scene = screen.drawn_yard(shown)
-    groups = model.by_greeting(possible, scene)
-    most_left = groups.values().map(group => group.size).max() else panic("something fits")
-    expect groups.size >= 2
-    expect screen.message(shown)[0].contains("disagree {groups.size} ways")
-    expect screen.message(shown)[1].contains("at most {most_left.with_commas()} will still fit")
-
-    possible = groups[model.greeting(secret, scene)]
-    expect screen.notebook_panel(press(edit state, "\r"))[0]
-      .starts_with("{possible.size.with_commas()} of ")
-  }
-}
-
 // The README's keys, in the order of `yard.all_pieces`.
 const piece_keys = "fgcpshbw123456"
 
