@@ -210,20 +210,16 @@ pub fn App.shown_landing(self) -> Landing? {
 
 // Replaces the yard with the notebook's idea for an experiment.
 pub fn App.ask_for_idea(edit self) {
-  // The yard that's offered is one on which the rankings that still fit disagree, and what's said
-  // about it is true of those rankings.
+  // The yard that's offered is a sound idea for the rankings that still fit.
   claim if @notice is some(:suggested(idea)) {
-    @shown_yard() == idea.scene
-      and suggestion.disagree_on(@case.notebook.fitting, idea.scene)
-      and suggestion.keeps_promise(@case.notebook.fitting, idea)
+    @shown_yard() == idea.scene and suggestion.is_sound(@case.notebook.fitting, idea)
   } else {
     @yard == old @yard
   }
 
   // While experiments are left, the player gets an idea unless no reserve yard could teach them
   // anything.
-  claim if @case.stage is :experiments
-      and @case.notebook.landings.size < [3, 5, 7][@case.depth - 1] {
+  claim if casefile.has_experiment_left(@case) {
     @notice is some(:suggested(_))
       or (@notice is some(:nothing_to_suggest)
         and suggestion.agree_on_reserve(@case.notebook.fitting))
@@ -262,21 +258,18 @@ pub fn App.bring_back_idea(edit self) {
   // It's free. The case, the season, the latest idea and the generator of the next one all stay.
   claim identical(self, App { ..old self, yard: @yard, lifted: @lifted, notice: @notice })
 
-  // What's set out is exactly the latest idea. It's still no waste, and what's said about it is
-  // true of the rankings that fit now.
+  // What's set out is exactly the latest idea, and it's sound for the rankings that fit now.
   claim if @notice is some(:suggested(idea)) {
     @latest_idea == @yard
       and @yard == idea.scene
       and @lifted is none
-      and suggestion.disagree_on(@case.notebook.fitting, idea.scene)
-      and suggestion.keeps_promise(@case.notebook.fitting, idea)
+      and suggestion.is_sound(@case.notebook.fitting, idea)
   } else {
     @yard == old @yard and @lifted == old @lifted
   }
 
   // While experiments are left, the idea comes back unless there's none or it would be a waste.
-  claim if @case.stage is :experiments
-      and @case.notebook.landings.size < [3, 5, 7][@case.depth - 1] {
+  claim if casefile.has_experiment_left(@case) {
     match @latest_idea {
       some(scene) if suggestion.disagree_on(@case.notebook.fitting, scene) =>
         @notice is some(:suggested(_))

@@ -40,8 +40,9 @@ pub type Case {
   claim every method { @depth == old @depth }
   // There are never more than 3, 5 or 7 experiments, and then the final landing.
   claim @notebook.landings.size
-    <= [3, 5, 7][@depth - 1] + if @stage is :won | :lost { 1 } else { 0 }
-  // A closed case ends with a landing on the whole collection, and that decided the verdict.
+    <= experiments_allowed(@depth) + if @stage is :won | :lost { 1 } else { 0 }
+  // A closed case ends with a landing on the whole collection, and that decided the verdict. So
+  // nobody is told that they've won unless the aliens greeted a farmer, and nobody else.
   claim if @stage is :won | :lost {
     @notebook.landings.last() is some(final)
       and has_same_pieces(final.scene, @solution)
@@ -69,12 +70,19 @@ pub type Case {
     @paid_ideas == old @paid_ideas
       or (@stage is :experiments and @paid_ideas == old @paid_ideas + [@notebook.landings.size])
   }
-  claim @paid_ideas.size <= [3, 5, 7][@depth - 1]
+  claim @paid_ideas.size <= experiments_allowed(@depth)
   claim every at in 0..@paid_ideas.size {
     at <= @paid_ideas[at] <= @notebook.landings.size
-      and @paid_ideas[at] < [3, 5, 7][@depth - 1]
+      and @paid_ideas[at] < experiments_allowed(@depth)
       and every earlier in 0..at { @paid_ideas[earlier] < @paid_ideas[at] }
   }
+
+// The claims use this and not `max_experiments`, so that a slip there can't change them too.
+spec fn experiments_allowed(depth: Depth) -> Int { [3, 5, 7][depth - 1] }
+
+pub spec fn has_experiment_left(case: Case) -> Bool {
+  case.stage is :experiments and case.notebook.landings.size < experiments_allowed(case.depth)
+}
 
 spec fn has_same_pieces(one: Yard, other: Yard) -> Bool {
   every piece: Piece { one.count(piece) == other.count(piece) }
@@ -131,7 +139,9 @@ pub fn Case.effort(self) -> Effort {
   // This goes by what the player has done, and by nothing about the ranking.
   claim result.tests == @depth and result.ideas == @paid_ideas.size
   claim result.unused_experiments
-    == [3, 5, 7][@depth - 1] - @notebook.landings.size + if @stage is :won | :lost { 1 } else { 0 }
+    == experiments_allowed(@depth)
+      - @notebook.landings.size
+      + if @stage is :won | :lost { 1 } else { 0 }
 
   Effort {
     tests: @depth,
@@ -175,7 +185,7 @@ pub fn Case.refusal(self, scene: Yard) -> Refusal? {
   // While experiments are left, they land on any new yard with two creatures, and on no other.
   claim if @stage is :experiments {
     (result is none)
-      == (@notebook.landings.size < [3, 5, 7][@depth - 1]
+      == (has_experiment_left(self)
         and scene.creature_count() >= 2
         and every landing in @notebook.landings { landing.scene != scene })
   }
@@ -209,13 +219,6 @@ pub fn Case.land(edit self, scene: Yard) {
       :final_task => if task.farmer_wins(@secret, scene) { Stage.won } else { :lost }
       else => :experiments
     }
-  }
-
-  // Nobody is told that they've won unless the aliens greeted a farmer, and nobody else.
-  claim if succeeds and @stage is :won {
-    ranking.greet(@secret, scene) is [spot]
-      and scene.squares[spot] is :open(_, some(creature))
-      and creature.kind is :farmer
   }
 
   // A landing on which the fitting rankings disagree always rules one of them out.

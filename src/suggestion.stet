@@ -51,17 +51,21 @@ pub spec fn agree_on_reserve(fitting: [Ranking]) -> Bool {
 }
 
 // Whichever of these rankings is the true one, no more than `most_left` would greet as it does.
-pub spec fn keeps_promise(fitting: [Ranking], idea: Suggestion) -> Bool {
+spec fn keeps_promise(fitting: [Ranking], idea: Suggestion) -> Bool {
   every truth in fitting {
     fitting.count(one => ranking.greet(one, idea.scene) == ranking.greet(truth, idea.scene))
       <= idea.most_left
   }
 }
 
+// A sound idea is no waste, since these rankings disagree about it, and its "at most" holds.
+pub spec fn is_sound(fitting: [Ranking], idea: Suggestion) -> Bool {
+  disagree_on(fitting, idea.scene) and keeps_promise(fitting, idea)
+}
+
 // Returns none if the rankings would all greet the same creatures.
 pub fn assess(fitting: [Ranking], scene: Yard) -> Suggestion? {
-  claim if result is some(idea) { idea.scene == scene and disagree_on(fitting, scene) }
-  claim if result is some(idea) { keeps_promise(fitting, idea) }
+  claim if result is some(idea) { idea.scene == scene and is_sound(fitting, idea) }
   claim (result is not none) == disagree_on(fitting, scene)
 
   profiles = survey.profiles(scene)
@@ -85,10 +89,7 @@ pub fn assess(fitting: [Ranking], scene: Yard) -> Suggestion? {
 // The best experiment leaves the fewest rankings at worst. Of equals, the simplest is easiest to
 // read.
 fn best_of(fitting: [Ranking], scenes: [Yard]) -> Suggestion? {
-  claim if result is some(idea) {
-    disagree_on(fitting, idea.scene) and keeps_promise(fitting, idea)
-  }
-
+  claim if result is some(idea) { is_sound(fitting, idea) }
   claim (result is not none) == any scene in scenes { disagree_on(fitting, scene) }
 
   ideas = scenes.filter_map(scene => assess(fitting, scene))
@@ -96,10 +97,7 @@ fn best_of(fitting: [Ranking], scenes: [Yard]) -> Suggestion? {
 }
 
 pub fn suggest(edit rng: Rng, fitting: [Ranking]) -> Suggestion? {
-  claim if result is some(idea) {
-    disagree_on(fitting, idea.scene) and keeps_promise(fitting, idea)
-  }
-
+  claim if result is some(idea) { is_sound(fitting, idea) }
   claim if result is none { agree_on_reserve(fitting) }
 
   best_of(fitting, drafts(edit rng, fresh_draft_count)) else best_of(fitting, reserve)
