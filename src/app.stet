@@ -20,7 +20,7 @@ pub type Notice =
 // Something that can't be undone, which the player is asked to confirm.
 pub type Question = skip_experiments | new_season | quit
 
-pub type Screen = help | farmyard | notebook(page: Size)
+pub type Screen = farmyard | notebook(page: Size) | report | help(back_to: Screen)
 
 // Whether the season would outlast this sitting. Practice never does.
 pub type Saving = practice | saved | unsaved
@@ -49,8 +49,6 @@ pub data App {
   question: Question? = none,
   // After a lost case, the player can look at a solution in place of their own yard.
   shows_solution: Bool = false,
-  // After the last reveal, the season's report takes the place of the yard.
-  shows_report: Bool = false,
 }
 
 // A case starts with something in the yard, so that the first landing is one key away.
@@ -77,6 +75,8 @@ pub fn App.new(seed: Int, depth: Depth) -> App {
 pub fn App.case_number(self) -> Size {
   @season.scores.size + if @case.is_closed() { 0 } else { 1 }
 }
+
+pub fn App.is_at_report(self) -> Bool { @screen is :report | :help(:report) }
 
 pub fn App.next_case(edit self) {
   require not @season.is_finished()

@@ -69,7 +69,7 @@ fn main() -> u8 {
 
   app = resumed else App {
     ..App.new(seed, options.tests else 1),
-    screen: :help,
+    screen: :help(:farmyard),
     saving: if is_practice { :practice } else { :unsaved },
   }
 

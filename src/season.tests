@@ -131,12 +131,12 @@ test "whatever the keys, a finished season is given up just when y answers the q
     events = if rng.chance(0.5) { session.active_events() } else { player.every_key }
     event = events[rng.below(events.size)]
     is_agreed = shown.contains("Start a new season?") and event == :key(:char('y'), :plain)
-    had_report = state.shows_report
+    had_report = state.is_at_report()
     session.send_event(event)
     shown = render(edit session, edit state)
     expect (state.season != finished) == is_agreed
     if is_agreed or session.has_quit() { return }
-    expect state.shows_report or not had_report
+    expect state.is_at_report() or not had_report
   }
 }
 

@@ -18,7 +18,7 @@ fn Progress.of(state: App) -> Progress {
     rng: state.rng,
     case: state.case.history(),
     season: state.season,
-    shows_report: state.shows_report,
+    shows_report: state.is_at_report(),
     latest_idea: state.latest_idea,
   }
 }
@@ -52,7 +52,7 @@ pub fn decode(contents: [u8]) -> App? {
     rng: progress.rng,
     case: try progress.case.replay(),
     season: progress.season,
-    shows_report: progress.shows_report,
+    screen: if progress.shows_report { :report } else { :farmyard },
     latest_idea: progress.latest_idea,
     yard: scene,
     cursor,

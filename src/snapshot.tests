@@ -2,14 +2,15 @@ import extra/term_ui as ui
 import ./player { keys_to_build, losing_yard, peek_at_answer, press, render, win_case, win_season }
 import ./ranking { Depth }
 
-// The screen and the saucer's flight aren't kept, nor is anything else that lasts for a key or two.
+// The help, the open notebook and the saucer's flight aren't kept, nor is anything else that lasts
+// for a key or two.
 fn expect_holds(contents: [u8], state: App) {
   back = decode(contents) else panic("it was taken for damaged")
   expect back.case == state.case and back.season == state.season
   expect back.latest_idea == state.latest_idea
   expect bytes.encode(back.rng) == bytes.encode(state.rng)
   expect (back.yard, back.cursor, back.lifted) == (state.yard, state.cursor, state.lifted)
-  expect back.shows_report == state.shows_report and back.screen is :farmyard
+  expect back.screen == if state.screen is :report | :help(:report) { :report } else { :farmyard }
 }
 
 fn expect_comes_back(state: App) { expect_holds(encode(state), state) }
@@ -38,8 +39,8 @@ test "it comes back from each stage of a season, and from the start of the next"
     }
   }
 
-  expect state.shows_report
-  for keys in ["n", "y"] {
+  expect state.screen is :report
+  for keys in ["?", "?", "n", "y"] {
     _ = press(edit state, keys)
     expect_comes_back(state)
   }

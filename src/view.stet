@@ -1,7 +1,7 @@
 // Which screen is shown, and what each key does.
 import extra/term_ui as ui
 import extra/tui { Style }
-import ./app { App, Occasion, Question, Saving }
+import ./app { App, Occasion, Question, Saving, Screen }
 import ./help_view
 import ./notebook_view
 import ./report_view
@@ -58,10 +58,10 @@ pub fn show(edit state: App, save: fn(edit App, Occasion)) {
 
 fn current_screen(edit state: App, save: fn(edit App, Occasion)) {
   match state.screen {
-    :help => help(edit state)
-    :farmyard if state.shows_report => report(edit state)
     :farmyard => farmyard(edit state)
     :notebook(page) => open_notebook(edit state, page)
+    :report => report(edit state)
+    :help(back_to) => help(edit state, back_to)
   }
 
   saving_tag(state.saving)
@@ -93,12 +93,12 @@ fn quit_key(edit state: App, save: fn(edit App, Occasion)) {
   }
 }
 
-fn help(edit state: App) {
+fn help(edit state: App, back_to: Screen) {
   help_view.show()
   if ui.is_pressed(:enter, help: "to the yard")
       or ui.is_pressed(:escape)
       or ui.is_pressed(:char('?')) {
-    state.screen = :farmyard
+    state.screen = back_to
   }
 }
 
@@ -131,13 +131,13 @@ fn farmyard(edit state: App) {
   }
 
   if ui.is_pressed(:tab, help: "notebook") { state.screen = :notebook(0) }
-  if ui.is_pressed(:char('?'), help: "help") { state.screen = :help }
+  if ui.is_pressed(:char('?'), help: "help") { state.screen = :help(:farmyard) }
 }
 
 fn report(edit state: App) {
   report_view.show(state.season, shows_best: state.saving is not :practice)
   if ui.is_pressed(:char('n'), help: "new season") { state.question = :new_season }
-  if ui.is_pressed(:char('?'), help: "help") { state.screen = :help }
+  if ui.is_pressed(:char('?'), help: "help") { state.screen = :help(:report) }
 }
 
 fn confirm(edit state: App, question: Question) {
@@ -180,7 +180,7 @@ fn arranging_keys(edit state: App) {
 
 fn closing_keys(edit state: App) {
   if state.season.is_finished() {
-    if ui.is_pressed(:char('n'), help: "report") { state.shows_report = true }
+    if ui.is_pressed(:char('n'), help: "report") { state.screen = :report }
   } else if ui.is_pressed(:char('n'), help: "next case") {
     state.next_case()
   }

@@ -332,7 +332,7 @@ test "a large window has the game in its middle, and the tag in its own corner" 
 }
 
 test "a window of any size can be drawn" (columns: u8, rows: u8) {
-  var state = App { ..App.new(1, 1), screen: each(:help, :farmyard, :notebook(0)) }
+  var state = App { ..App.new(1, 1), screen: each(:help(:farmyard), :farmyard, :notebook(0)) }
   var session = ui.Session.new((Int(columns), Int(rows)))
   is_large = columns >= 80 and rows >= 24
   expect render(edit session, edit state).contains("╭") == is_large
@@ -348,7 +348,7 @@ test "no keys overspend the experiments or the collection, or cut off a line" (
     send_any_key(edit rng, edit session)
     if rng.chance(0.5) { session.advance(frame_time) }
     screen = render(edit session, edit state)
-    expect state.flight is not none or state.screen is :help or not screen.contains("…")
+    expect state.flight is not none or state.screen is :help(_) or not screen.contains("…")
     expect state.case.experiments_left() >= 0
     if not state.case.stage is :experiments {
       expect yard.all_pieces.all(piece => state.spare_count(piece) >= 0)
