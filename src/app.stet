@@ -25,9 +25,6 @@ pub type Screen = farmyard | notebook(page: Size) | report | help(back_to: Scree
 // Whether the season would outlast this sitting. Practice never does.
 pub type Saving = practice | saved | unsaved
 
-// Saving takes a while, so it's usually done only if there's progress, and not as the yard changes.
-pub type Occasion = if_progress | now
-
 pub const flight_frames = 30
 pub type FlightFrame = Int where 0 <= it < flight_frames
 
@@ -99,6 +96,8 @@ pub fn App.next_season(edit self) {
   @next_case()
 }
 
+// Returns whether quitting now would lose something that the player would want back. Practice has
+// no best total to carry over, so once its season is finished there's nothing left to lose.
 pub fn App.has_work_to_lose(self) -> Bool {
   has_landing = not @season.scores.is_empty() or not @case.notebook.landings.is_empty()
   match @saving {

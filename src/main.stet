@@ -6,9 +6,9 @@ import io
 import screen_io { ScreenIo }
 import terminal
 import extra/term_ui as ui
-import ./app { App, Occasion }
+import ./app { App }
 import ./ranking { Depth }
-import ./save_file { SaveFile }
+import ./save_file { Occasion, SaveFile }
 import ./view
 
 // The game may make, sync and lock its folder. Its only other way to change the disk is a call that

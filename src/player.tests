@@ -4,6 +4,7 @@ import extra/term_ui as ui
 import extra/tui { Event, Key }
 import ./app { App }
 import ./casefile { Answer, Case }
+import ./save_file { Occasion }
 import ./scatter
 import ./screen
 import ./task
@@ -39,7 +40,7 @@ pub const every_key: List<Event> = (
   named_keys + List.filled_by(95, index => Key.char(Char(u8(' ' + index))))
 ).map(key => Event.key(key, :plain))
 
-pub fn never_save(edit _state: App, _occasion: app.Occasion) {}
+pub fn never_save(edit _state: App, _occasion: Occasion) {}
 
 pub fn render(edit session: ui.Session, edit state: App) -> Text {
   session

@@ -45,6 +45,9 @@ pub Trouble is Shown {
   }
 }
 
+// Saving takes a while, so it's usually done only if there's progress, and not as the yard changes.
+pub type Occasion = if_progress | now
+
 // Returns none if the user has no usual place for a program's state.
 pub fn SaveFile.locate() -> SaveFile? {
   folder = settings.path("XDG_STATE_HOME/cows")
@@ -74,7 +77,7 @@ pub fn SaveFile.open(edit self) -> App? fails Trouble {
 }
 
 // Saves the game, and notes in it whether that worked.
-pub fn SaveFile.save(edit self, edit state: App, occasion: app.Occasion) {
+pub fn SaveFile.save(edit self, edit state: App, occasion: Occasion) {
   progress = snapshot.encode_progress(state)
   if occasion is :if_progress and progress == @last_tried { return }
   @last_tried = progress

@@ -1,10 +1,11 @@
 // Which screen is shown, and what each key does.
 import extra/term_ui as ui
 import extra/tui { Style }
-import ./app { App, Occasion, Question, Saving, Screen }
+import ./app { App, Question, Saving, Screen }
 import ./help_view
 import ./notebook_view
 import ./report_view
+import ./save_file { Occasion }
 import ./season
 import ./yard
 import ./yard_view { key_for }
@@ -24,24 +25,38 @@ pub fn show(edit state: App, save: fn(edit App, Occasion)) {
     last ui.is_pressed(key, _, _) returned true and key == :char('y')
   }
 
+  // Saving has to come after the saucer lands and before any drawing, so that nothing is shown
+  // until it's saved. What a screen's own keys change isn't drawn until the next run.
+  before_any_key(edit state)
+  fly_saucer(edit state)
+  save_or_retry(edit state, save)
+  window(edit state, save)
+  if state.question is some(question) { confirm(edit state, question) }
+}
+
+// Any key clears the notice and hurries the saucer down, before a screen gets it.
+fn before_any_key(edit state: App) {
   ui.intercept_keys(event => {
     state.notice = none
     if state.flight is none { return false }
-
-    // Any key hurries the saucer down first. That's all that Enter does, or it would invite
-    // another. It's all that any key does in the final flight, so that the reveal is seen, but
-    // Ctrl-C and the like still have to get through.
     state.touch_down()
+
+    // That's all that Enter does, or it would invite another. It's all that any key does in the
+    // final flight, so that the reveal is seen, but Ctrl-C and the like still have to get through.
     event is :key(:enter, _) or (state.case.is_closed() and event is not :key(_, :ctrl))
   })
+}
 
+fn fly_saucer(edit state: App) {
   if state.flight is not none and ui.every("saucer", frame_time) { state.fly_on() }
+}
 
-  // This has to come after the landings above and before any drawing, so that nothing is shown
-  // until it's saved. What the keys below change isn't drawn until the next run.
+fn save_or_retry(edit state: App, save: fn(edit App, Occasion)) {
   is_retry = state.saving is :unsaved and ui.every("retry", time_between_retries)
   save(edit state, if is_retry { :now } else { :if_progress })
+}
 
+fn window(edit state: App, save: fn(edit App, Occasion)) {
   ui.with_size((columns, rows) => {
     if columns >= width and rows >= height {
       margin = ((columns - width) / 2, (rows - height) / 2)
@@ -52,8 +67,6 @@ pub fn show(edit state: App, save: fn(edit App, Occasion)) {
       ui.key_help()
     }
   })
-
-  if state.question is some(question) { confirm(edit state, question) }
 }
 
 fn current_screen(edit state: App, save: fn(edit App, Occasion)) {
