@@ -142,7 +142,7 @@ history that was saved. It's proved that only one case can have that history.
 | In src/ | What it has |
 |-|-|
 | yard, survey, ranking | The pieces, what the aliens measure, and whom they greet |
-| notebook, suggestion | The rankings that fit, and ideas for experiments |
+| notebook, ideas | The rankings that fit, and ideas for experiments |
 | task, scatter | The final task, and the random yards that tasks and ideas are chosen from |
 | casefile | One case and its secret |
 | scoring, season | A case's points, and a season's scores |

@@ -4,7 +4,7 @@ import ./casefile { Case, Refusal }
 import ./notebook { Landing }
 import ./ranking { Depth }
 import ./season { Season }
-import ./suggestion { Suggestion }
+import ./ideas { Idea }
 import ./yard { Direction, Piece, Spot, Yard }
 
 // Something to tell the player, until their next key.
@@ -12,8 +12,8 @@ pub type Notice =
   | nobody_to_take(Piece)
   | none_to_spare(Piece)
   | refused(Refusal)
-  | suggested(Suggestion)
-  | nothing_to_suggest
+  | idea_set_out(Idea)
+  | no_useful_idea
   | no_idea_yet
   | idea_is_spent
 
@@ -210,8 +210,8 @@ pub fn App.shown_landing(self) -> Landing? {
 // Replaces the yard with the notebook's idea for an experiment.
 pub fn App.ask_for_idea(edit self) {
   // The yard that's offered is a sound idea for the rankings that still fit.
-  claim if @notice is some(:suggested(idea)) {
-    @shown_yard() == idea.scene and suggestion.is_sound(@case.notebook.fitting, idea)
+  claim if @notice is some(:idea_set_out(idea)) {
+    @shown_yard() == idea.scene and ideas.is_sound(@case.notebook.fitting, idea)
   } else {
     @yard == old @yard
   }
@@ -219,15 +219,14 @@ pub fn App.ask_for_idea(edit self) {
   // While experiments are left, the player gets an idea unless no reserve yard could teach them
   // anything.
   claim if casefile.has_experiment_left(@case) {
-    @notice is some(:suggested(_))
-      or (@notice is some(:nothing_to_suggest)
-        and suggestion.agree_on_reserve(@case.notebook.fitting))
+    @notice is some(:idea_set_out(_))
+      or (@notice is some(:no_useful_idea) and ideas.agree_on_reserve(@case.notebook.fitting))
   }
 
   // An idea that's set out is paid for, unless one has been since the last landing. That's all that
   // changes in the case, and asking in vain costs nothing.
   claim @case.notebook == old @case.notebook and @case.stage == old @case.stage
-  claim if @notice is some(:suggested(_))
+  claim if @notice is some(:idea_set_out(_))
       and not (old @case.paid_ideas).has(@case.notebook.landings.size) {
     @case.paid_ideas == old @case.paid_ideas + [@case.notebook.landings.size]
   } else {
@@ -235,7 +234,7 @@ pub fn App.ask_for_idea(edit self) {
   }
 
   // The yard that's offered is the one to bring back, and asking in vain doesn't lose the last.
-  claim if @notice is some(:suggested(_)) {
+  claim if @notice is some(:idea_set_out(_)) {
     @latest_idea == @shown_yard()
   } else {
     @latest_idea == old @latest_idea
@@ -243,12 +242,12 @@ pub fn App.ask_for_idea(edit self) {
 
   if @case.experiments_left() == 0 {
     @notice = :refused(:no_experiments_left)
-  } else if suggestion.suggest(edit @rng, @case.notebook.fitting) is some(idea) {
+  } else if ideas.think_up(edit @rng, @case.notebook.fitting) is some(idea) {
     @case.pay_for_idea()
     @latest_idea = idea.scene
     @set_out_idea(idea)
   } else {
-    @notice = :nothing_to_suggest
+    @notice = :no_useful_idea
   }
 }
 
@@ -258,11 +257,11 @@ pub fn App.bring_back_idea(edit self) {
   claim identical(self, App { ..old self, yard: @yard, lifted: @lifted, notice: @notice })
 
   // What's set out is exactly the latest idea, and it's sound for the rankings that fit now.
-  claim if @notice is some(:suggested(idea)) {
+  claim if @notice is some(:idea_set_out(idea)) {
     @latest_idea == @yard
       and @yard == idea.scene
       and @lifted is none
-      and suggestion.is_sound(@case.notebook.fitting, idea)
+      and ideas.is_sound(@case.notebook.fitting, idea)
   } else {
     @yard == old @yard and @lifted == old @lifted
   }
@@ -270,8 +269,8 @@ pub fn App.bring_back_idea(edit self) {
   // While experiments are left, the idea comes back unless there's none or it would be a waste.
   claim if casefile.has_experiment_left(@case) {
     match @latest_idea {
-      some(scene) if suggestion.disagree_on(@case.notebook.fitting, scene) =>
-        @notice is some(:suggested(_))
+      some(scene) if ideas.disagree_on(@case.notebook.fitting, scene) =>
+        @notice is some(:idea_set_out(_))
       some(_) => @notice is some(:idea_is_spent)
       none => @notice is some(:no_idea_yet)
     }
@@ -282,7 +281,7 @@ pub fn App.bring_back_idea(edit self) {
   if @case.experiments_left() == 0 {
     @notice = :refused(:no_experiments_left)
   } else if @latest_idea is some(scene) {
-    match suggestion.assess(@case.notebook.fitting, scene) {
+    match ideas.assess(@case.notebook.fitting, scene) {
       some(idea) => @set_out_idea(idea)
       none => @notice = :idea_is_spent
     }
@@ -291,10 +290,10 @@ pub fn App.bring_back_idea(edit self) {
   }
 }
 
-fn App.set_out_idea(edit self, idea: Suggestion) {
+fn App.set_out_idea(edit self, idea: Idea) {
   @lifted = none
   @yard = idea.scene
-  @notice = :suggested(idea)
+  @notice = :idea_set_out(idea)
 }
 
 // Sets out an earlier landing's yard again, so that it can be looked at or varied.

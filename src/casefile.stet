@@ -5,7 +5,7 @@ import random { Rng }
 import ./notebook { Landing, Notebook }
 import ./ranking { Depth, Ranking }
 import ./scoring { Effort, Odds, Score }
-import ./suggestion
+import ./ideas
 import ./task
 import ./yard { Piece, Yard }
 
@@ -222,7 +222,7 @@ pub fn Case.land(edit self, scene: Yard) {
   }
 
   // A landing on which the fitting rankings disagree always rules one of them out.
-  claim if succeeds and suggestion.disagree_on(old @notebook.fitting, scene) {
+  claim if succeeds and ideas.disagree_on(old @notebook.fitting, scene) {
     @notebook.fitting.size < (old @notebook.fitting).size
   }
 

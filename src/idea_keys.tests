@@ -6,7 +6,7 @@ import ./model
 import ./player { keys_to_build, land_on, peek_at_answer, press, right, win_case, worth_after }
 import ./ranking { Depth }
 import ./screen
-import ./suggestion { small_yard }
+import ./ideas { small_yard }
 import ./yard { Kind, Yard }
 
 // This is what i gives first with `--tests 2 --seed 7`.

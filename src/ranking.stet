@@ -39,7 +39,8 @@ spec fn outranks(tests: [Test], one: Profile, other: Profile) -> Bool {
   }
 }
 
-fn score(test: Test, profile: Profile) -> Int {
+// How well a creature does in one test. Higher is better, whichever way the test prefers.
+fn rating(test: Test, profile: Profile) -> Int {
   value = Int(profile.value(test.measure))
   match test.preference {
     :most => value
@@ -47,13 +48,13 @@ fn score(test: Test, profile: Profile) -> Int {
   }
 }
 
-// Packs the scores into one number, a byte for each, with the first test's in the highest.
+// Packs the ratings into one number, a byte for each, with the first test's in the highest.
 fn merit(ranking: Ranking, profile: Profile) -> Int {
   claim result >= 0
 
-  second = if ranking.size > 1 { score(ranking[1], profile) } else { 0 }
-  third = if ranking.size > 2 { score(ranking[2], profile) } else { 0 }
-  (score(ranking[0], profile) * 256 + second) * 256 + third
+  second = if ranking.size > 1 { rating(ranking[1], profile) } else { 0 }
+  third = if ranking.size > 2 { rating(ranking[2], profile) } else { 0 }
+  (rating(ranking[0], profile) * 256 + second) * 256 + third
 }
 
 proof fn merit_agrees(ranking: Ranking, one: Profile, other: Profile) {

@@ -201,7 +201,7 @@ fn show_notice(notice: Notice) {
       "The collection has no {piece.name()} to spare. Space moves a square.",
       style: warning,
     )
-    :suggested(idea) => {
+    :idea_set_out(idea) => {
       ui.label(
         "The notebook's idea: the rankings that fit disagree {idea.outcomes} ways about this yard."
       )
@@ -209,7 +209,7 @@ fn show_notice(notice: Notice) {
         "Whoever is greeted, at most {idea.most_left.with_commas()} will still fit. Press Enter to try it."
       )
     }
-    :nothing_to_suggest => ui.text("Only one ranking fits, so no experiment can tell you more.")
+    :no_useful_idea => ui.text("Only one ranking fits, so no experiment can tell you more.")
     :no_idea_yet => ui.text("There's no idea to bring back. Press i for one.")
     :idea_is_spent =>
       ui.text("The last idea can't tell you more: no rankings that still fit disagree about it.")

@@ -12,7 +12,7 @@ const reserve_count = 400
 // which a test checks, so there's an idea for as long as two rankings fit.
 const reserve: List<Yard> = seeded_drafts(1, reserve_count)
 
-pub data Suggestion {
+pub data Idea {
   scene: Yard,
   // The number of different greetings that the fitting rankings would give.
   outcomes: Size,
@@ -51,7 +51,7 @@ pub spec fn agree_on_reserve(fitting: [Ranking]) -> Bool {
 }
 
 // Whichever of these rankings is the true one, no more than `most_left` would greet as it does.
-spec fn keeps_promise(fitting: [Ranking], idea: Suggestion) -> Bool {
+spec fn keeps_promise(fitting: [Ranking], idea: Idea) -> Bool {
   every truth in fitting {
     fitting.count(one => ranking.greet(one, idea.scene) == ranking.greet(truth, idea.scene))
       <= idea.most_left
@@ -59,12 +59,12 @@ spec fn keeps_promise(fitting: [Ranking], idea: Suggestion) -> Bool {
 }
 
 // A sound idea is no waste, since these rankings disagree about it, and its "at most" holds.
-pub spec fn is_sound(fitting: [Ranking], idea: Suggestion) -> Bool {
+pub spec fn is_sound(fitting: [Ranking], idea: Idea) -> Bool {
   disagree_on(fitting, idea.scene) and keeps_promise(fitting, idea)
 }
 
 // Returns none if the rankings would all greet the same creatures.
-pub fn assess(fitting: [Ranking], scene: Yard) -> Suggestion? {
+pub fn assess(fitting: [Ranking], scene: Yard) -> Idea? {
   claim if result is some(idea) { idea.scene == scene and is_sound(fitting, idea) }
   claim (result is not none) == disagree_on(fitting, scene)
 
@@ -83,12 +83,12 @@ pub fn assess(fitting: [Ranking], scene: Yard) -> Suggestion? {
   }
 
   most_left = votes.values().max() else panic("there are at least two greetings")
-  Suggestion { scene, outcomes: votes.size, most_left: Size(most_left) }
+  Idea { scene, outcomes: votes.size, most_left: Size(most_left) }
 }
 
 // The best experiment leaves the fewest rankings at worst. Of equals, the simplest is easiest to
 // read.
-fn best_of(fitting: [Ranking], scenes: [Yard]) -> Suggestion? {
+fn best_of(fitting: [Ranking], scenes: [Yard]) -> Idea? {
   claim if result is some(idea) { is_sound(fitting, idea) }
   claim (result is not none) == any scene in scenes { disagree_on(fitting, scene) }
 
@@ -96,7 +96,7 @@ fn best_of(fitting: [Ranking], scenes: [Yard]) -> Suggestion? {
   ideas.min_by(idea => (idea.most_left, yard.all_pieces.sum(piece => idea.scene.count(piece))))
 }
 
-pub fn suggest(edit rng: Rng, fitting: [Ranking]) -> Suggestion? {
+pub fn think_up(edit rng: Rng, fitting: [Ranking]) -> Idea? {
   claim if result is some(idea) { is_sound(fitting, idea) }
   claim if result is none { agree_on_reserve(fitting) }
 
