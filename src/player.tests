@@ -10,7 +10,6 @@ import ./screen
 import ./task
 import ./view
 import ./yard { Creature, Kind, Perch, Piece, Yard }
-import ./yard_view
 
 const up = "\x1b[A"
 pub const left = "\x1b[D"
@@ -76,7 +75,7 @@ pub fn keys_to_build(scene: Yard) -> Text {
     keys.add((if across < 0 { left } else { right }).repeat(across.abs()))
     keys.add(down.repeat(spot / 6 - cursor / 6))
     cursor = spot
-    for piece in pieces { keys.push_char(yard_view.key_for(piece)) }
+    for piece in pieces { keys.push_char(view.key_for(piece)) }
   }
 
   keys

@@ -7,8 +7,8 @@ import ./notebook_view
 import ./report_view
 import ./save_file { Occasion }
 import ./season
-import ./yard
-import ./yard_view { key_for }
+import ./yard { Piece }
+import ./yard_view
 
 // The game is laid out for this many columns and rows, and is centered in a larger window.
 const width = 80
@@ -16,6 +16,23 @@ const height = 24
 
 const frame_time = 50ms
 const time_between_retries = 2s
+
+pub table key_for(piece: Piece) -> Char {
+  :creature(:farmer) => 'f'
+  :creature(:girl)   => 'g'
+  :creature(:cow)    => 'c'
+  :creature(:pig)    => 'p'
+  :creature(:sheep)  => 's'
+  :creature(:hen)    => 'h'
+  :creature(:bee)    => 'b'
+  :creature(:worm)   => 'w'
+  :prop(:stool)      => '1'
+  :prop(:bale)       => '2'
+  :prop(:fence)      => '3'
+  :prop(:trough)     => '4'
+  :prop(:hat)        => '5'
+  :prop(:sack)       => '6'
+}
 
 // This runs again after every key or timer, so change the state only inside a handler, such as
 // `if ui.is_pressed(…)` or `if ui.every(…)`.
@@ -129,7 +146,7 @@ fn open_notebook(edit state: App, shown_page: Size) {
 }
 
 fn farmyard(edit state: App) {
-  yard_view.show(state)
+  yard_view.show(state, key_for)
   if state.case.is_closed() {
     closing_keys(edit state)
   } else {

@@ -1,4 +1,6 @@
-// The game's prose.
+// Puts the game's things into words: tests, creatures, points and notices. Each screen has its own
+// headings and instructions.
+import ./app { Notice }
 import ./casefile { Case, Refusal }
 import ./notebook { Landing, Notebook }
 import ./ranking { Depth, Ranking, Test }
@@ -92,7 +94,23 @@ pub fn next_step(case: Case) -> Str {
   }
 }
 
-pub fn refusal(reason: Refusal) -> Text {
+pub fn notice_text(notice: Notice) -> Text {
+  match notice {
+    :nobody_to_take(piece) => "A {piece.name()} goes on a creature. Put one on this square first."
+    :none_to_spare(piece) => "The collection has no {piece.name()} to spare. Space moves a square."
+    :refused(reason) => refusal(reason)
+    :idea_set_out(idea) =>
+      "The notebook's idea: the rankings that fit disagree {idea.outcomes} ways about this yard.\n"
+        + "Whoever is greeted, at most {idea.most_left.with_commas()} will still fit. "
+        + "Press Enter to try it."
+    :no_useful_idea => "Only one ranking fits, so no experiment can tell you more."
+    :no_idea_yet => "There's no idea to bring back. Press i for one."
+    :idea_is_spent =>
+      "The last idea can't tell you more: no rankings that still fit disagree about it."
+  }
+}
+
+fn refusal(reason: Refusal) -> Text {
   match reason {
     :no_experiments_left => "You've used all of your experiments. Press t for the final task."
     :too_few_creatures => "The aliens won't land unless there are two creatures to choose between."

@@ -14,24 +14,7 @@ import ./yard { Piece, Prop, Yard }
 const muted = Style { dim: true }
 const warning = Style { color: :yellow, bold: true }
 
-pub table key_for(piece: Piece) -> Char {
-  :creature(:farmer) => 'f'
-  :creature(:girl)   => 'g'
-  :creature(:cow)    => 'c'
-  :creature(:pig)    => 'p'
-  :creature(:sheep)  => 's'
-  :creature(:hen)    => 'h'
-  :creature(:bee)    => 'b'
-  :creature(:worm)   => 'w'
-  :prop(:stool)      => '1'
-  :prop(:bale)       => '2'
-  :prop(:fence)      => '3'
-  :prop(:trough)     => '4'
-  :prop(:hat)        => '5'
-  :prop(:sack)       => '6'
-}
-
-pub fn show(state: App) {
+pub fn show(state: App, key_for: fn(Piece) -> Char) {
   ui.row(() => {
     yard_panel(state)
     ui.column(width: :fill, () => {
@@ -44,7 +27,7 @@ pub fn show(state: App) {
     })
   })
 
-  if state.case.score() is some(score) { verdict(score) } else { palette(state) }
+  if state.case.score() is some(score) { verdict(score) } else { palette(state, key_for) }
   ui.column(height: :fixed(3), () => message(state))
 }
 
@@ -156,7 +139,7 @@ fn inspector(state: App) {
 
 // Lists the pieces and their keys, with the creatures on one line and the props on the next. In the
 // final task it lists only the collection, with how many of each piece are still to be set out.
-fn palette(state: App) {
+fn palette(state: App, key_for: fn(Piece) -> Char) {
   is_limited = not state.case.stage is :experiments
   for is_creature_line in [true, false] {
     var runs = List<Run>()
@@ -178,7 +161,10 @@ fn message(state: App) {
     return ui.label("The saucer looks everybody over…", style: art.alien)
   }
 
-  if state.notice is some(notice) { return show_notice(notice) }
+  if state.notice is some(notice) {
+    return ui.text(words.notice_text(notice), style: notice_style(notice))
+  }
+
   if state.case.stage is :final_task {
     ui.label("Set out all of the pieces above, so that the farmer alone is greeted first.")
     ui.label("Then press Enter. The aliens will land only once.")
@@ -193,26 +179,9 @@ fn message(state: App) {
   if not state.shows_solution { ui.label(words.next_step(state.case), style: muted) }
 }
 
-fn show_notice(notice: Notice) {
+fn notice_style(notice: Notice) -> Style {
   match notice {
-    :nobody_to_take(piece) =>
-      ui.text("A {piece.name()} goes on a creature. Put one on this square first.", style: warning)
-    :none_to_spare(piece) => ui.text(
-      "The collection has no {piece.name()} to spare. Space moves a square.",
-      style: warning,
-    )
-    :idea_set_out(idea) => {
-      ui.label(
-        "The notebook's idea: the rankings that fit disagree {idea.outcomes} ways about this yard."
-      )
-      ui.label(
-        "Whoever is greeted, at most {idea.most_left.with_commas()} will still fit. Press Enter to try it."
-      )
-    }
-    :no_useful_idea => ui.text("Only one ranking fits, so no experiment can tell you more.")
-    :no_idea_yet => ui.text("There's no idea to bring back. Press i for one.")
-    :idea_is_spent =>
-      ui.text("The last idea can't tell you more: no rankings that still fit disagree about it.")
-    :refused(reason) => ui.text(words.refusal(reason), style: warning)
+    :nobody_to_take(_) | :none_to_spare(_) | :refused(_) => warning
+    :idea_set_out(_) | :no_useful_idea | :no_idea_yet | :idea_is_spent => Style {}
   }
 }
