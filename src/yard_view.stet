@@ -161,10 +161,7 @@ fn message(state: App) {
     return ui.label("The saucer looks everybody over…", style: art.alien)
   }
 
-  if state.notice is some(notice) {
-    return ui.text(words.notice_text(notice), style: notice_style(notice))
-  }
-
+  if state.notice is some(notice) { return show_notice(notice) }
   if state.case.stage is :final_task {
     ui.label("Set out all of the pieces above, so that the farmer alone is greeted first.")
     ui.label("Then press Enter. The aliens will land only once.")
@@ -179,9 +176,12 @@ fn message(state: App) {
   if not state.shows_solution { ui.label(words.next_step(state.case), style: muted) }
 }
 
-fn notice_style(notice: Notice) -> Style {
-  match notice {
+fn show_notice(notice: Notice) {
+  style = match notice {
     :nobody_to_take(_) | :none_to_spare(_) | :refused(_) => warning
     :idea_set_out(_) | :no_useful_idea | :no_idea_yet | :idea_is_spent => Style {}
   }
+
+  text = words.notice_text(notice)
+  for line in text.split('\n') { ui.label(line, style: style) }
 }
