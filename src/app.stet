@@ -1,10 +1,10 @@
 // The state of the interface, and what the player can do to it. It knows nothing about the screen.
 import random { Rng }
 import ./casefile { Case, Refusal }
+import ./ideas { Idea }
 import ./notebook { Landing }
 import ./ranking { Depth }
 import ./season { Season }
-import ./ideas { Idea }
 import ./yard { Direction, Piece, Spot, Yard }
 
 // Something to tell the player, until their next key.

@@ -2,10 +2,10 @@
 // ranking, and it gives it out only when the case is closed, or in bytes to be saved.
 import bytes { Bytes }
 import random { Rng }
+import ./ideas
 import ./notebook { Landing, Notebook }
 import ./ranking { Depth, Ranking }
 import ./scoring { Effort, Odds, Score }
-import ./ideas
 import ./task
 import ./yard { Piece, Yard }
 

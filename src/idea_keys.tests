@@ -2,11 +2,11 @@
 import bytes
 import random
 import ./app { App }
+import ./ideas { small_yard }
 import ./model
 import ./player { keys_to_build, land_on, peek_at_answer, press, right, win_case, worth_after }
 import ./ranking { Depth }
 import ./screen
-import ./ideas { small_yard }
 import ./yard { Kind, Yard }
 
 // This is what i gives first with `--tests 2 --seed 7`.
