@@ -22,9 +22,8 @@
 
 ## Other rules that a player would notice
 ### The yard and the aliens
-- Creatures that the tests leave tied are greeted together.
-- The player is told how many tests a case's ranking may have. The secret is drawn evenly from all
-  rankings of up to that many, and no ranking tests a measure twice.
+- The player is told how many tests a case's ranking may have. The secret may be any ranking of up
+  to that many, and no ranking tests a measure twice.
 - Steps go along rows and columns, and nothing blocks them. A neighbor is a creature one step away.
   If the yard has no fence, or no trough, everyone ties on that test.
 - A fence or a trough has its square to itself. A stool or a bale may stand empty, but a hat or a

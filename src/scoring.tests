@@ -2,7 +2,8 @@
 import random
 import ./app { App }
 import ./model
-import ./player { finish_case, land_on, peek_at_answer, press, worth_after }
+import ./player { finish_case, land_on, peek_at_answer, press, right, worth_after }
+import ./ranking { most }
 import ./screen
 import ./yard { Spot }
 
@@ -11,6 +12,15 @@ test "a sure win starts at 35, 65 or 95, and each experiment takes 5 off" {
   var state = App.new(14, Depth(depth))
   expect worth_after(edit state, "") == worth
   expect worth_after(edit state, "\r") == worth - 5
+}
+
+test "the first win in README.md goes as it says" {
+  var state = App { ..App.new(14, 1), screen: :help(:farmyard) }
+  expect press(edit state, "\r\r").contains("3 of 14 rankings fit")
+  expect state.case.notebook.fitting == [[most(:legs)], [most(:weight)], [most(:neighbors)]]
+  shown = press(edit state, "tyg{right}f156{right}p{right}{right}w\r")
+  expect shown.contains("A sure win")
+  expect shown.contains("1 test and 2 unused experiments score 20 + 10 = 30 points.")
 }
 
 // Plays `--tests 1 --seed 14` to its reveal. The farmer has the stool and the hat.
